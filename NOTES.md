@@ -1,0 +1,18 @@
+# Notes
+
+## Open questions
+- **How recent is "too recently"?** The spec gives no number. Each family has a rest in whole
+  years, counted from the last day that a relative was in the ground, and the gardener can change it.
+- **Does red ground forbid planting?** The spec calls it a warning, so it doesn't.
+- **May one crop go in on the day that another comes out?** No. A patch holds its ground on its last
+  day too, so the follow-on crop starts the day after.
+
+## Rules that must always hold
+1. Two crops never hold the same ground on the same day, and free ground is never refused as taken.
+2. Ground turns red exactly where a relative of the patch that I'm carrying grew too recently, even
+   if something else has grown there since.
+3. Redrawing, renaming or removing a bed never moves a crop or changes a rotation warning.
+4. A patch's count includes only whole plants that fit at their spacing, and all of those.
+5. No year is lost: what I've planted is there next time, and a file that can't be read is never
+   overwritten.
+6. The printed calendar has every planting of its year, once, with the patch's own count.
