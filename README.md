@@ -1,0 +1,3 @@
+# Kitchen Garden Through the Years
+
+A full-screen terminal program for laying out vegetable patches by date.

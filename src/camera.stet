@@ -1,0 +1,31 @@
+// Which part of the ground the map shows.
+import ./ground { Area, Length }
+
+// A block of the map's squares. Like an Area, it ends just before `right` and `bottom`.
+pub data Squares { left: Int, top: Int, right: Int, bottom: Int }
+
+// `left` and `top` are the ground at the map's top left corner, in centimeters.
+pub data Camera { left: Int = -20, top: Int = -20 }
+
+// Returns every square that has any of the area in it, counted from the map's top left corner.
+pub fn Camera.squares(self, area: Area, scale: Length) -> Squares {
+  (column, row) = (@left.floor_div(scale), @top.floor_div(scale))
+  Squares {
+    left: area.left.floor_div(scale) - column,
+    top: area.top.floor_div(scale) - row,
+    right: area.right.ceil_div(scale) - column,
+    bottom: area.bottom.ceil_div(scale) - row,
+  }
+}
+
+// Scrolls as little as will show the area, with a square to spare around it.
+pub fn Camera.follow(edit self, area: Area, scale: Length, columns: Size, rows: Size) {
+  squares = @squares(area, scale)
+  @left += scroll_needed(squares.left, squares.right, columns) * scale
+  @top += scroll_needed(squares.top, squares.bottom, rows) * scale
+}
+
+fn scroll_needed(start: Int, end: Int, room: Size) -> Int {
+  if end - start + 2 > room { return start }
+  if start < 1 { start - 1 } else { max(end + 1 - room, 0) }
+}

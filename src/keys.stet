@@ -1,0 +1,37 @@
+// What each key does on the map.
+import extra/term_ui as ui
+import extra/tui { Key, Mods }
+import ./app { App }
+import ./ground { Direction }
+
+// Returns false if the key does nothing here.
+pub fn press(edit app: App, key: Key, mods: Mods) -> Bool {
+  if mods.has_ctrl or mods.has_alt { return false }
+  if direction_of(key) is some(direction) {
+    steps = if is_shifted(key, mods) { 5 } else { 1 }
+    for _ in 0..steps { app.move_cursor(direction) }
+    return true
+  }
+
+  match key {
+    :char('+' | '=') => app.zoom_in()
+    :char('-') => app.zoom_out()
+    :char('q') => ui.quit()
+    else => return false
+  }
+
+  true
+}
+
+fn direction_of(key: Key) -> Direction? {
+  match key {
+    :left | :char('h' | 'H') => :left
+    :right | :char('l' | 'L') => :right
+    :up | :char('k' | 'K') => :up
+    :down | :char('j' | 'J') => :down
+    else => none
+  }
+}
+
+// A terminal sends a capital letter with no modifier.
+fn is_shifted(key: Key, mods: Mods) -> Bool { mods.has_shift or key is :char('A'..='Z') }
