@@ -23,6 +23,15 @@ pub fn Area.of(left: Int, top: Int, right: Int, bottom: Int) -> Area? {
 pub fn Area.width(self) -> Length { @right - @left }
 pub fn Area.height(self) -> Length { @bottom - @top }
 
+pub fn Area.overlaps(self, other: Area) -> Bool {
+  @left < other.right and other.left < @right and @top < other.bottom and other.top < @bottom
+}
+
+// Whether the square centimeter at (x, y) is in the area.
+pub spec fn has_spot(area: Area, x: Int, y: Int) -> Bool {
+  area.left <= x < area.right and area.top <= y < area.bottom
+}
+
 pub table Direction | x: Int | y: Int {
   left              | -1     | 0
   right             | 1      | 0

@@ -1,6 +1,28 @@
 // Short ways for tests to write values.
+import time { Date }
+import ./dates { Stay }
+import ./families { Family }
 import ./ground { Area }
+import ./patch { Patch, Spacing }
 
 pub fn area(left: Int, top: Int, width: Int, height: Int) -> Area {
   Area.of(left, top, left + width, top + height) else panic("that isn't an area")
 }
+
+pub fn day(text: Str) -> Date { Date.parse(text) else panic("that isn't a date") }
+
+pub fn stay(first: Str, last: Str) -> Stay { Stay { first: day(first), last: day(last) } }
+
+// A square meter at the origin, unless `place` says otherwise.
+pub fn crop(name: Str, family: Family, first: Str, last: Str, place: Area? = none) -> Patch {
+  Patch {
+    crop: name,
+    family,
+    spacing: Spacing { across: 25, down: 25 },
+    stay: stay(first, last),
+    area: place else area(0, 0, 100, 100),
+  }
+}
+
+pub fn peas() -> Patch { crop("Peas", :legume, "2027-04-01", "2027-06-30") }
+pub fn lettuce() -> Patch { crop("Lettuce", :aster, "2027-07-01", "2027-08-31") }

@@ -1,0 +1,63 @@
+// A patch is one crop on one rectangle of ground, for a run of days.
+import time { Date }
+import ./dates { Stay }
+import ./families { Family }
+import ./ground { Area, Length }
+
+// The distance from one plant to the next, each way on the map. A plant needs a plot of this size
+// to itself and stands in the middle of it, so it's half a spacing from the patch's edge.
+pub data Spacing { across: Length, down: Length }
+
+pub data Patch { crop: Text, family: Family, spacing: Spacing, stay: Stay, area: Area }
+
+pub fn Patch.columns(self) -> Size { @area.width() / @spacing.across }
+pub fn Patch.rows(self) -> Size { @area.height() / @spacing.down }
+
+pub fn Patch.count(self) -> Size {
+  claim result == @columns() * @rows()
+
+  // Every plant that's counted has its whole plot inside the patch, and no other plot would fit.
+  claim every column: Size {
+    every row: Size {
+      (column < @columns() and row < @rows()) == plot_fits(self, column, row)
+    }
+  }
+
+  // The plants never need more soil than the patch has.
+  claim result * (@spacing.across * @spacing.down)
+    <= (@area.right - @area.left) * (@area.bottom - @area.top)
+
+  spec used_width = @columns() * @spacing.across
+  spec used_height = @rows() * @spacing.down
+  prove 0 <= used_width <= @area.width() and 0 <= used_height <= @area.height()
+  prove used_width * used_height <= @area.width() * @area.height()
+  @columns() * @rows()
+}
+
+spec fn plot_fits(patch: Patch, column: Int, row: Int) -> Bool {
+  patch.area.left + (column + 1) * patch.spacing.across <= patch.area.right
+    and patch.area.top + (row + 1) * patch.spacing.down <= patch.area.bottom
+}
+
+pub fn Patch.clashes_with(self, other: Patch) -> Bool {
+  // Two patches clash exactly when some spot is in both of them on some day.
+  claim if not result {
+    every x: Int {
+      every y: Int {
+        every day: Date { not (holds(self, x, y, day) and holds(other, x, y, day)) }
+      }
+    }
+  }
+
+  spec x = max(@area.left, other.area.left)
+  spec y = max(@area.top, other.area.top)
+  spec day = if @stay.first < other.stay.first { other.stay.first } else { @stay.first }
+  claim if result { holds(self, x, y, day) and holds(other, x, y, day) }
+
+  @stay.overlaps(other.stay) and @area.overlaps(other.area)
+}
+
+// Whether the patch has the square centimeter at (x, y) on that day.
+pub spec fn holds(patch: Patch, x: Int, y: Int, day: Date) -> Bool {
+  ground.has_spot(patch.area, x, y) and patch.stay.first <= day <= patch.stay.last
+}
