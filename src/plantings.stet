@@ -1,0 +1,60 @@
+// Every patch of every year. Only this module can change the list, so its rule holds everywhere.
+import time { Date }
+import ./patch { Patch, holds }
+
+pub type Plantings { pub readonly patches: List<Patch> }
+  claim every i in 0..@patches.size {
+    every j in 0..i { not @patches[i].clashes_with(@patches[j]) }
+  }
+
+// The patch that's already on that ground.
+pub data Taken { holder: Patch }
+
+pub fn Plantings.new() -> Plantings { Plantings { patches: [] } }
+
+// Returns a patch that's in the way. A patch that's being replaced isn't in its own way.
+pub fn Plantings.obstacle(self, patch: Patch, replacing: Size?) -> Patch? {
+  claim (result is none) == is_free(@patches, patch, replacing)
+
+  for index, other in @patches {
+    if replacing != some(index) and patch.clashes_with(other) { return other }
+  }
+
+  none
+}
+
+spec fn is_free(patches: [Patch], patch: Patch, replacing: Size?) -> Bool {
+  every i in 0..patches.size { replacing == some(i) or not patch.clashes_with(patches[i]) }
+}
+
+// Adds the patch, or puts it in place of the one at `replacing`.
+pub fn Plantings.put(edit self, patch: Patch, replacing: Size? = none) {
+  require if replacing is some(index) { index < @patches.size }
+
+  claim succeeds == is_free(old @patches, patch, replacing)
+  claim if fails { @patches == old @patches }
+  claim if succeeds and replacing is none { @patches == old @patches + [patch] }
+  claim if succeeds and replacing is some(index) {
+    @patches == (old @patches)[..index] + [patch] + (old @patches)[index + 1..]
+  }
+
+  if @obstacle(patch, replacing) is some(holder) { fail Taken { holder } }
+  if replacing is some(index) { @patches[index] = patch } else { @patches.push(patch) }
+}
+
+pub fn Plantings.remove(edit self, index: Size) {
+  require index < @patches.size
+
+  claim @patches == (old @patches)[..index] + (old @patches)[index + 1..]
+
+  @patches.remove(index)
+}
+
+// Two crops never hold the same ground on the same day.
+pub proof fn one_crop_at_a_time(plantings: Plantings, i: Size, j: Size, x: Int, y: Int, day: Date) {
+  require i < plantings.patches.size, j < plantings.patches.size
+
+  claim if holds(plantings.patches[i], x, y, day) and holds(plantings.patches[j], x, y, day) {
+    i == j
+  }
+}
