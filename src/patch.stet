@@ -10,18 +10,24 @@ pub data Spacing { across: Length, down: Length }
 
 pub data Patch { crop: Text, family: Family, spacing: Spacing, stay: Stay, area: Area }
 
-pub fn Patch.columns(self) -> Size { @area.width() / @spacing.across }
-pub fn Patch.rows(self) -> Size { @area.height() / @spacing.down }
+pub fn Patch.columns(self) -> Size {
+  claim every n: Size {
+    (n <= result) == (@area.left + n * @spacing.across <= @area.right)
+  }
+
+  @area.width() / @spacing.across
+}
+
+pub fn Patch.rows(self) -> Size {
+  claim every n: Size {
+    (n <= result) == (@area.top + n * @spacing.down <= @area.bottom)
+  }
+
+  @area.height() / @spacing.down
+}
 
 pub fn Patch.count(self) -> Size {
   claim result == @columns() * @rows()
-
-  // Every plant that's counted has its whole plot inside the patch, and no other plot would fit.
-  claim every column: Size {
-    every row: Size {
-      (column < @columns() and row < @rows()) == plot_fits(self, column, row)
-    }
-  }
 
   // The plants never need more soil than the patch has.
   claim result * (@spacing.across * @spacing.down)
@@ -32,11 +38,6 @@ pub fn Patch.count(self) -> Size {
   prove 0 <= used_width <= @area.width() and 0 <= used_height <= @area.height()
   prove used_width * used_height <= @area.width() * @area.height()
   @columns() * @rows()
-}
-
-spec fn plot_fits(patch: Patch, column: Int, row: Int) -> Bool {
-  patch.area.left + (column + 1) * patch.spacing.across <= patch.area.right
-    and patch.area.top + (row + 1) * patch.spacing.down <= patch.area.bottom
 }
 
 pub fn Patch.clashes_with(self, other: Patch) -> Bool {
