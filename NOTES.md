@@ -16,3 +16,11 @@
 5. No year is lost: what I've planted is there next time, and a file that can't be read is never
    overwritten.
 6. The printed calendar has every planting of its year, once, with the patch's own count.
+
+## Other rules
+- A patch is put down inside one bed of the year that it's planted, with room for at least one plant.
+- A patch that a redrawn bed leaves behind stays where it is, and can still be edited there.
+- Beds can't overlap. A change to them holds from the calendar's year on. It reaches back as well if
+  nothing was planted before that year, and stops at a later year that has changed the same bed or
+  put another on that ground.
+- The ground reaches 10 km each way from the starting point, and the calendar from year 0 to 9999.

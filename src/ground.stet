@@ -27,6 +27,10 @@ pub fn Area.overlaps(self, other: Area) -> Bool {
   @left < other.right and other.left < @right and @top < other.bottom and other.top < @bottom
 }
 
+pub fn Area.contains(self, inner: Area) -> Bool {
+  @left <= inner.left and inner.right <= @right and @top <= inner.top and inner.bottom <= @bottom
+}
+
 // Whether the square centimeter at (x, y) is in the area.
 pub spec fn has_spot(area: Area, x: Int, y: Int) -> Bool {
   area.left <= x < area.right and area.top <= y < area.bottom

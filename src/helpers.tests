@@ -1,7 +1,9 @@
 // Short ways for tests to write values.
 import time { Date }
+import ./beds { Bed }
 import ./dates { Stay }
 import ./families { Family }
+import ./garden { Garden }
 import ./ground { Area }
 import ./patch { Patch, Spacing }
 
@@ -26,3 +28,16 @@ pub fn crop(name: Str, family: Family, first: Str, last: Str, place: Area? = non
 
 pub fn peas() -> Patch { crop("Peas", :legume, "2027-04-01", "2027-06-30") }
 pub fn lettuce() -> Patch { crop("Lettuce", :aster, "2027-07-01", "2027-08-31") }
+
+pub fn home_bed() -> Bed { Bed { name: "Home", area: area(0, 0, 300, 120) } }
+
+// A garden with the one bed.
+pub fn garden_with(patches: [Patch]) -> Garden {
+  var garden = Garden {}
+  garden.change_bed(2027, none, home_bed()) catch _ { panic("there are no other beds") }
+  for patch in patches {
+    garden.plant(patch) catch _ { panic("{patch.crop} can't go there") }
+  }
+
+  garden
+}

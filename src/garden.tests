@@ -1,0 +1,55 @@
+import ./beds { Overlap }
+import ./helpers { area, crop, garden_with, home_bed, lettuce, peas, stay }
+
+fn names_in(garden: Garden, year: Year) -> List<Text> {
+  garden.beds.in_year(year).map(bed => bed.name).sorted()
+}
+
+test "a patch has to be in one bed, with room for a plant, on free ground" {
+  var garden = garden_with([peas()])
+  garden.change_bed(2027, none, Bed { name: "Next door", area: area(300, 0, 100, 100) })
+  expect garden.plant(Patch { ..lettuce(), area: area(250, 0, 100, 100) }) fails :outside_beds
+  expect garden.plant(Patch { ..lettuce(), area: area(0, 0, 20, 100) }) fails :no_room_for_a_plant
+  expect garden.plant(peas()) fails Refusal.taken(peas())
+  garden.plant(lettuce())
+  expect garden.plantings.patches == [peas(), lettuce()]
+}
+
+test "beds can't overlap, though a bed can be redrawn over itself" {
+  var garden = garden_with([])
+  shifted = Bed { name: "Shifted", area: area(10, 0, 300, 120) }
+  expect garden.change_bed(2027, none, shifted) fails Overlap { other: home_bed() }
+  garden.change_bed(2027, home_bed(), shifted)
+  expect garden.beds.in_year(2027) == [shifted]
+}
+
+test "the first beds are there in earlier years too, so that the past can be filled in" {
+  var garden = garden_with([])
+  garden.plant(crop("Kale", :brassica, "2024-05-01", "2024-12-01"))
+  expect names_in(garden, 2024) == ["Home"]
+}
+
+test "an earlier year keeps the beds that it had" {
+  var garden = garden_with([peas()])
+  garden.change_bed(2028, home_bed(), Bed { ..home_bed(), name: "Renamed" })
+  expect names_in(garden, 2027) == ["Home"] and names_in(garden, 2040) == ["Renamed"]
+}
+
+test "a change reaches later layouts, unless they've used that ground or changed that bed" {
+  var garden = garden_with([peas()])
+  garden.change_bed(2029, home_bed(), Bed { name: "Wide", area: area(0, 0, 500, 120) })
+  garden.change_bed(2028, none, Bed { name: "South", area: area(0, 200, 100, 100) })
+  garden.change_bed(2028, none, Bed { name: "East", area: area(400, 0, 100, 100) })
+  garden.change_bed(2028, home_bed(), none)
+  expect names_in(garden, 2027) == ["Home"]
+  expect names_in(garden, 2028) == ["East", "South"]
+  expect names_in(garden, 2029) == ["South", "Wide"]
+}
+
+test "a patch that's left outside the beds stays, and can still be edited" {
+  var garden = garden_with([peas()])
+  garden.change_bed(2027, home_bed(), none)
+  longer = Patch { ..peas(), stay: stay("2027-04-01", "2027-07-15") }
+  garden.plant(longer, replacing: 0)
+  expect garden.plantings.patches == [longer] and garden.bed_of(longer) is none
+}
