@@ -1,10 +1,17 @@
 // The whole garden, through all of its years.
 import time { Year }
 import ./beds { Bed, Beds }
+import ./families { Family, RestYears }
 import ./patch { Patch }
 import ./plantings { Plantings }
+import ./rotation { Relatives }
 
-pub data Garden { beds: Beds = Beds(), plantings: Plantings = Plantings() }
+pub data Garden {
+  beds: Beds = Beds(),
+  plantings: Plantings = Plantings(),
+  // The rests that the gardener has chosen in place of the usual ones.
+  rests: Map<Family, RestYears> = Map(),
+}
 
 // Why a patch can't go where it is.
 pub type Refusal = outside_beds | no_room_for_a_plant | taken(Patch)
@@ -39,4 +46,21 @@ pub fn Garden.change_bed(edit self, year: Year, before: Bed?, after: Bed?) {
   // today and then fill in what they grew last year.
   has_past = @plantings.patches.any(patch => patch.stay.first.year < year)
   @beds.change(if has_past { year } else { @beds.drawn_since(year) }, before, after)
+}
+
+pub fn Garden.rest(self, family: Family) -> RestYears { @rests.get(family) else family.usual_rest }
+
+pub fn Garden.relatives_of(self, patch: Patch, own_index: Size?) -> Relatives {
+  rotation.relatives_of(patch, @rest(patch.family), @plantings.patches, own_index)
+}
+
+// Rotation warnings follow the soil, whatever becomes of the beds.
+pub proof fn beds_never_change_a_warning(
+  garden: Garden,
+  other_beds: Beds,
+  patch: Patch,
+  own_index: Size?,
+) {
+  claim Garden { ..garden, beds: other_beds }.relatives_of(patch, own_index)
+    == garden.relatives_of(patch, own_index)
 }

@@ -1,0 +1,79 @@
+// What the soil remembers. This looks only at where patches stood, and knows nothing of beds.
+import time { Date }
+import ./families { RestYears }
+import ./ground { Area }
+import ./patch { Patch }
+
+// Whether ground that was last held on `cleared` is still resting on `day`. It rests up to and
+// including the anniversary.
+pub fn is_resting(cleared: Date, rest: RestYears, day: Date) -> Bool {
+  claim result == (cleared < day and as_number(day) <= as_number(cleared) + rest * 10_000)
+
+  // However the months fall, too few seasons are always caught, and enough are never blamed.
+  claim if cleared < day and day.year - cleared.year < rest { result }
+  claim if day.year - cleared.year > rest or rest == 0 { not result }
+
+  years = day.year - cleared.year
+  is_past_anniversary =
+    day.month > cleared.month or (day.month == cleared.month and day.day > cleared.day)
+  cleared < day and (years < rest or (years == rest and not is_past_anniversary))
+}
+
+// 6 January 2027 is 20270106.
+spec fn as_number(day: Date) -> Int { day.year * 10_000 + day.month * 100 + day.day }
+
+// The relatives of one patch that are too close to it in time, wherever they are.
+pub data Relatives {
+  // These grew too recently, so their ground is red.
+  recent: List<Patch>,
+  // These are planned too soon afterward, so the patch would turn their ground red.
+  upcoming: List<Patch>,
+}
+
+// `own_index` is the patch's place in `patches`, if it has one, since it isn't its own relative.
+pub fn relatives_of(
+  patch: Patch,
+  rest: RestYears,
+  patches: [Patch],
+  own_index: Size?,
+) -> Relatives {
+  claim every other: Patch {
+    result.recent.has(other)
+      == (is_among(other, patches, own_index) and comes_too_soon(other, patch, rest))
+  }
+
+  claim every other: Patch {
+    result.upcoming.has(other)
+      == (is_among(other, patches, own_index) and comes_too_soon(patch, other, rest))
+  }
+
+  var recent = List<Patch>(), upcoming = List<Patch>()
+  for index, other in patches {
+    if own_index == some(index) or other.family != patch.family { continue }
+    if is_resting(other.stay.last, rest, patch.stay.first) { recent.push(other) }
+    if is_resting(patch.stay.last, rest, other.stay.first) { upcoming.push(other) }
+  }
+
+  Relatives { recent, upcoming }
+}
+
+spec fn is_among(patch: Patch, patches: [Patch], except: Size?) -> Bool {
+  any i in 0..patches.size { except != some(i) and patches[i] == patch }
+}
+
+spec fn comes_too_soon(earlier: Patch, later: Patch, rest: RestYears) -> Bool {
+  earlier.family == later.family and is_resting(earlier.stay.last, rest, later.stay.first)
+}
+
+// Returns the relative that the area's soil has to wait longest for.
+pub fn Relatives.recent_under(self, area: Area) -> Patch? {
+  claim (result is none) == every other in @recent { not other.area.overlaps(area) }
+
+  @recent.filter(other => other.area.overlaps(area)).max_by(other => other.stay.last)
+}
+
+pub fn Relatives.upcoming_under(self, area: Area) -> Patch? {
+  claim (result is none) == every other in @upcoming { not other.area.overlaps(area) }
+
+  @upcoming.filter(other => other.area.overlaps(area)).min_by(other => other.stay.first)
+}
