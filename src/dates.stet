@@ -13,6 +13,16 @@ pub fn Stay.overlaps(self, other: Stay) -> Bool { @first <= other.last and other
 pub fn Stay.touches_year(self, year: Year) -> Bool { @first.year <= year <= @last.year }
 pub fn Stay.days(self) -> Int { time.days_between(@first, @last) + 1 }
 
+pub type Step = days(Int) | months(Int)
+
+// Returns none past either end of the calendar.
+pub fn after(day: Date, step: Step) -> Date? {
+  match step {
+    :days(count) => day.plus_days(count)
+    :months(count) => day.plus_months(count)
+  }
+}
+
 // Such as "1 Apr – 30 Jun 2027", or "20 Oct 2026 – 5 Jul 2027".
 pub fn Stay.label(self) -> Text {
   first = if @first.year == @last.year { day_and_month(@first) } else { label(@first) }

@@ -2,11 +2,16 @@
 import extra/term_ui as ui
 import extra/tui { Frame }
 import ./app { App }
+import ./garden { Garden }
+import ./helpers { day }
 import ./view
 
 pub data Driver { app: App, session: ui.Session }
 
-pub fn Driver.new() -> Driver { Driver { app: App {}, session: ui.Session.new((80, 24)) } }
+// It's 1 May 2027, and the cursor is at the origin.
+pub fn Driver.new(garden: Garden = Garden {}) -> Driver {
+  Driver { app: App(garden, day("2027-05-01")), session: ui.Session.new((80, 24)) }
+}
 
 pub fn Driver.frame(edit self) -> Frame {
   @session.render((edit provider) => with ui.View = edit provider { view.show(edit @app) })

@@ -14,6 +14,17 @@ pub fn press(edit app: App, key: Key, mods: Mods) -> Bool {
   }
 
   match key {
+    :char('.') => app.turn_calendar(:days(1))
+    :char(',') => app.turn_calendar(:days(-1))
+    :char(']') => app.turn_calendar(:days(7))
+    :char('[') => app.turn_calendar(:days(-7))
+    :char('}') => app.turn_calendar(:months(1))
+    :char('{') => app.turn_calendar(:months(-1))
+    :char('>') | :page_down => app.turn_calendar(:months(12))
+    :char('<') | :page_up => app.turn_calendar(:months(-12))
+    :char('n') => app.go_to_change(is_later: true)
+    :char('N') => app.go_to_change(is_later: false)
+    :char('t') => app.go_to(app.today)
     :char('+' | '=') => app.zoom_in()
     :char('-') => app.zoom_out()
     :char('q') => ui.quit()

@@ -4,9 +4,12 @@
 import cli
 import io
 import screen_io { ScreenIo }
+import system
 import terminal
+import zone
 import extra/term_ui as ui
 import ./app { App }
+import ./garden { Garden }
 import ./view
 
 // Plans a kitchen garden through the years.
@@ -31,7 +34,8 @@ fn run_on_screen(edit app: App) -> ui.Ending {
 
 fn main() -> u8 {
   _ = cli.read<Options>("garden") catch e { return cli.report(e) }
-  var app = App {}
+  local = zone.local(system.time_zone()) catch e { return io.report(2, "garden: {e}") }
+  var app = App(Garden {}, local.to_local(Clock.now()).date)
   ending = run_on_screen(edit app) catch e {
     return io.report(1, "garden: can't use the terminal: {e}")
   }

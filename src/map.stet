@@ -2,13 +2,23 @@
 import extra/tui { Frame, Style }
 import ./app { App }
 import ./camera { Squares }
-
-const grass = Style { color: :numbered(240), background: :numbered(233) }
+import ./ground { Area }
+import ./palette
+import ./patch { Patch }
 
 pub fn draw(edit frame: Frame, app: App) {
   draw_meter_marks(edit frame, app)
-  fill(edit frame, app.camera.squares(app.cursor, app.scale()), "[]", Style { reverse: true })
+  draw_beds(edit frame, app)
+  for patch in app.garden.plantings.patches {
+    if patch.stay.includes(app.day) {
+      draw_patch(edit frame, app, patch, palette.of_family(patch.family))
+    }
+  }
+
+  fill(edit frame, squares_of(app, app.cursor), "[]", palette.cursor)
 }
+
+fn squares_of(app: App, area: Area) -> Squares { app.camera.squares(area, app.scale()) }
 
 fn draw_meter_marks(edit frame: Frame, app: App) {
   scale = app.scale()
@@ -19,9 +29,64 @@ fn draw_meter_marks(edit frame: Frame, app: App) {
     for column in 0..frame.columns.ceil_div(2) {
       is_marked = (first_column + column) * scale % interval == 0
         and (first_row + row) * scale % interval == 0
-      frame.put(column * 2, row, if is_marked { "+ " } else { "  " }, grass)
+      frame.put(column * 2, row, if is_marked { "+ " } else { "  " }, palette.grass)
     }
   }
+}
+
+// A name goes on the path above its bed, and gives way to any bed that's there.
+fn draw_beds(edit frame: Frame, app: App) {
+  beds = app.beds()
+  for bed in beds {
+    squares = squares_of(app, bed.area)
+    name = tui.truncate(bed.name, (squares.right - squares.left) * 2)
+    frame.put(squares.left * 2, squares.top - 1, name, Style {
+      ..palette.grass,
+      color: palette.soil.color,
+    })
+  }
+
+  for bed in beds {
+    fill(edit frame, squares_of(app, bed.area), ". ", palette.soil)
+  }
+}
+
+fn draw_patch(edit frame: Frame, app: App, patch: Patch, style: Style) {
+  draw_plants(edit frame, app, patch, squares_of(app, patch.area), style)
+  draw_name(edit frame, app, patch, style)
+}
+
+// Draws these squares of a patch, with a dot wherever a plant stands. The left and bottom edges are
+// marked, to tell it from a relative next to it.
+fn draw_plants(edit frame: Frame, app: App, patch: Patch, squares: Squares, style: Style) {
+  scale = app.scale()
+  whole = squares_of(app, patch.area)
+
+  // Distances from the patch's corner are in half centimeters, since a column is half a square.
+  left = (app.camera.left.floor_div(scale) * scale - patch.area.left) * 2
+  top = (app.camera.top.floor_div(scale) * scale - patch.area.top) * 2
+  for row in max(squares.top, 0)..min(squares.bottom, frame.rows) {
+    is_plant_row = has_plant(top + row * scale * 2, scale * 2, patch.spacing.down, patch.rows())
+    row_style = Style { ..style, underline: row == whole.bottom - 1 }
+    for column in max(squares.left * 2, 0)..min(squares.right * 2, frame.columns) {
+      is_plant = is_plant_row
+        and has_plant(left + column * scale, scale, patch.spacing.across, patch.columns())
+      glyph = if is_plant { "•" } else if column == whole.left * 2 { "▏" } else { " " }
+      frame.put(column, row, glyph, row_style)
+    }
+  }
+}
+
+// Whether one of a line of plants stands in this stretch of it, which is in half centimeters.
+fn has_plant(start: Int, length: Int, spacing: ground.Length, count: Size) -> Bool {
+  next = max((start - spacing).ceil_div(spacing * 2), 0)
+  next < count and (next * 2 + 1) * spacing < start + length
+}
+
+fn draw_name(edit frame: Frame, app: App, patch: Patch, style: Style) {
+  squares = squares_of(app, patch.area)
+  name = tui.truncate(patch.crop, (squares.right - squares.left) * 2)
+  frame.put(squares.left * 2, squares.top, name, Style { ..style, bold: true })
 }
 
 fn fill(edit frame: Frame, squares: Squares, glyphs: Str, style: Style) {

@@ -8,6 +8,10 @@ import ./ground { Area, Length }
 // to itself and stands in the middle of it, so it's half a spacing from the patch's edge.
 pub data Spacing { across: Length, down: Length }
 
+pub fn Spacing.label(self) -> Text {
+  if @across == @down { "{@across} cm" } else { "{@across} × {@down} cm" }
+}
+
 pub data Patch { crop: Text, family: Family, spacing: Spacing, stay: Stay, area: Area }
 
 pub fn Patch.columns(self) -> Size {

@@ -1,28 +1,39 @@
 // Puts the screen together.
+import zone
 import extra/term_ui as ui
 import extra/tui { Style }
 import ./app { App }
+import ./dates
 import ./ground { meters }
 import ./keys
 import ./map
+import ./panel
+import ./timeline
 
 // This runs again after every key, so it changes the garden only inside a handler.
 pub fn show(edit app: App) {
   ui.on_event(event => event is :key(key, mods) and keys.press(edit app, key, mods))
-  ui.row(() => {
-    ui.label(" Kitchen Garden", style: Style { bold: true })
-    ui.spacer()
-    ui.label(whereabouts(app), style: Style { dim: true })
+  title_bar(app)
+  ui.canvas(height: :fixed(2), (edit frame) => timeline.draw(edit frame, app))
+  ui.row(height: :fill, () => {
+    ui.with_size((columns, rows) => {
+      app.camera.follow(app.cursor, app.scale(), columns / 2, rows)
+      ui.canvas((edit frame) => map.draw(edit frame, app))
+    })
+
+    panel.show(app)
   })
 
-  ui.with_size((columns, rows) => {
-    app.camera.follow(app.cursor, app.scale(), columns / 2, rows)
-    ui.canvas((edit frame) => map.draw(edit frame, app))
-  })
-
-  ui.label(" arrows move  + - zoom  q quit", style: Style { dim: true })
+  ui.label(" arrows move  [ ] week  < > year  + - zoom  q quit", style: Style { dim: true })
 }
 
-fn whereabouts(app: App) -> Text {
-  "at {meters(app.cursor.left)}, {meters(app.cursor.top)} m · squares of {app.scale()} cm "
+fn title_bar(app: App) {
+  weekday = zone.format("%a", app.day.start_of_day())
+  place = "at {meters(app.cursor.left)}, {meters(app.cursor.top)} m"
+  ui.row(gap: 2, padding: (1, 0), () => {
+    ui.label("Kitchen Garden", style: Style { color: :green, bold: true })
+    ui.label("{weekday} {dates.label(app.day)}", style: Style { bold: true })
+    ui.spacer()
+    ui.label("{place} · squares of {app.scale()} cm", style: Style { dim: true })
+  })
 }

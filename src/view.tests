@@ -1,4 +1,6 @@
 import ./driver { Driver }
+import ./helpers { area, garden_with, lettuce, peas }
+import ./patch { Patch, Spacing }
 
 test "the cursor moves by a square, or by five with Shift" {
   var driver = Driver()
@@ -18,7 +20,31 @@ test "the map scrolls to keep the cursor in sight" {
 }
 
 test "a screen of any size can be drawn" (columns: u8, rows: u8) {
-  var driver = Driver()
+  var driver = Driver(garden_with([peas(), lettuce()]))
   driver.session.resize((Int(columns), Int(rows)))
   _ = driver.frame()
+}
+
+test "the calendar turns by days, weeks, months and years" {
+  var driver = Driver()
+  expect driver.press("..,]][").contains("Sun 9 May 2027")
+  expect driver.press("}}\{<<>").contains("Tue 9 Jun 2026")
+  expect driver.press("t").contains("Sat 1 May 2027")
+}
+
+test "patches appear and clear as the calendar turns" {
+  var driver = Driver(garden_with([peas(), lettuce()]))
+  expect driver.press("").contains("Pea family, 1 × 1 m")
+  expect driver.press("n").contains("Thu 1 Jul 2027")
+    and driver.press("").contains("Lettuce family")
+  expect driver.press(",").contains("Pea family")
+  expect not driver.press("nnn").contains("•") and driver.press("").contains("Wed 1 Sep 2027")
+  expect driver.press("NNN").contains("Thu 1 Apr 2027")
+}
+
+test "the map has a dot for each plant that's counted" {
+  patch = Patch { ..peas(), area: area(20, 0, 200, 120), spacing: Spacing { across: 45, down: 50 } }
+  var driver = Driver(garden_with([patch]))
+  expect driver.press("").count("•") == 8
+  expect driver.press("l").contains("8 plants (4 × 2)")
 }

@@ -1,0 +1,11 @@
+// The map's colors. It paints its own background, so it looks the same on a light terminal.
+import extra/tui { Style }
+import ./families { Family }
+
+pub const grass = Style { color: :numbered(243), background: :numbered(233) }
+pub const soil = Style { color: :numbered(137), background: :numbered(237) }
+pub const cursor = Style { color: :numbered(231), background: :numbered(16), reverse: true }
+
+pub fn of_family(family: Family) -> Style {
+  Style { color: :numbered(231), background: :numbered(family.color) }
+}
