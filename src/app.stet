@@ -1,13 +1,25 @@
 // The state of the interface, and what the gardener can do to it. There are no ports here.
+part bed_drawing
+
 import time { Date }
+import unicode
 import ./beds { Bed }
 import ./camera { Camera }
 import ./dates { Step }
 import ./garden { Garden }
-import ./ground { Area, Direction, Length }
+import ./ground { Area, Direction, Length, Position }
 
 // The sizes that a square of the map can stand for, in centimeters.
 const scales: [Length; 5] = [5, 10, 20, 50, 100]
+
+// What the gardener is holding. It isn't part of the garden until she puts it down.
+pub type Hand = empty | bed(Sketch)
+
+pub type Dialog = closed | bed_name(Naming) | go_to(Text)
+pub data Naming { bed: Bed, typed: Text }
+
+// The answer to the last key.
+pub type Notice = quiet | done(Text) | problem(Text)
 
 pub data App {
   garden: Garden,
@@ -17,6 +29,9 @@ pub data App {
   // One square of the map, so its width is the map's scale.
   cursor: Area = Area { left: 0, top: 0, right: 20, bottom: 20 },
   camera: Camera = Camera {},
+  hand: Hand = :empty,
+  dialog: Dialog = :closed,
+  notice: Notice = :quiet,
 }
 
 pub fn App.new(garden: Garden, today: Date) -> App { App { garden, today, day: today } }
@@ -33,10 +48,31 @@ pub fn App.patch_here(self) -> Size? {
 }
 
 pub fn App.turn_calendar(edit self, step: Step) {
+  if @hand is :bed(_) {
+    @notice = :problem("Put the bed down first, since it belongs to this year's layout.")
+    return
+  }
+
   if dates.after(@day, step) is some(day) { @day = day }
 }
 
 pub fn App.go_to(edit self, day: Date) { @turn_calendar(:days(time.days_between(@day, day))) }
+
+pub fn App.go_to_typed(edit self, typed: Str) {
+  text = typed.trim()
+  day = if text.to_int() is some(number) and time.Year.of(number) is some(year) {
+    @day.plus_months((year - @day.year) * 12)
+  } else {
+    Date.parse(text)
+  }
+
+  if day is some(found) {
+    @dialog = :closed
+    @go_to(found)
+  } else {
+    @notice = :problem("That isn't a date or a year.")
+  }
+}
 
 // Turns to the nearest day, later or earlier, on which a patch appears or is gone.
 pub fn App.go_to_change(edit self, is_later: Bool) {
@@ -54,19 +90,57 @@ pub fn App.go_to_change(edit self, is_later: Bool) {
 
 pub fn App.scale(self) -> Length { @cursor.width() }
 
-pub fn App.move_cursor(edit self, direction: Direction) {
-  if @cursor.moved(direction, @scale()) is some(square) { @cursor = square }
+pub fn App.held_area(self) -> Area? {
+  match @hand {
+    :empty => none
+    :bed(sketch) => sketch.bed.area
+  }
+}
+
+fn App.set_held_area(edit self, area: Area) {
+  match edit @hand {
+    :empty => {}
+    :bed(sketch) => sketch.bed.area = area
+  }
+}
+
+// Moves what's held, or else the cursor.
+pub fn App.move(edit self, direction: Direction) {
+  held = @held_area()
+  moved = (held else @cursor).moved(direction, @scale()) else return
+  @set_held_area(moved)
+  @point_at(moved.left, moved.top, @scale())
+}
+
+// The cursor goes to the corner that moves, so that the map scrolls to it.
+pub fn App.stretch(edit self, direction: Direction) {
+  held = @held_area() else return
+  stretched = held.stretched(direction, @scale()) else return
+  @set_held_area(stretched)
+  @point_at(stretched.right - 1, stretched.bottom - 1, @scale())
+}
+
+pub fn App.put_down(edit self) {
+  held = @held_area() else return
+  @point_at(held.left, held.top, @scale())
+  match @hand {
+    :empty => {}
+    :bed(sketch) => @put_down_bed(sketch)
+  }
 }
 
 pub fn App.zoom_in(edit self) {
-  if scales.last_where(scale => scale < @scale()) is some(scale) { @set_scale(scale) }
+  if scales.last_where(scale => scale < @scale()) is some(scale) {
+    @point_at(@cursor.left, @cursor.top, scale)
+  }
 }
 
 pub fn App.zoom_out(edit self) {
-  if scales.first_where(scale => scale > @scale()) is some(scale) { @set_scale(scale) }
+  if scales.first_where(scale => scale > @scale()) is some(scale) {
+    @point_at(@cursor.left, @cursor.top, scale)
+  }
 }
 
-fn App.set_scale(edit self, scale: Length) {
-  @cursor = ground.square_at(@cursor.left, @cursor.top, scale)
-    else panic("every scale divides the range of positions")
+fn App.point_at(edit self, x: Position, y: Position, scale: Length) {
+  @cursor = ground.square_at(x, y, scale) else panic("every scale divides the range of positions")
 }

@@ -6,6 +6,9 @@ import ./garden { Garden }
 import ./helpers { day }
 import ./view
 
+pub const escape = "\x1b[27u"
+pub const erase = "\x15"
+
 pub data Driver { app: App, session: ui.Session }
 
 // It's 1 May 2027, and the cursor is at the origin.

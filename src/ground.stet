@@ -50,6 +50,11 @@ pub fn Area.moved(self, direction: Direction, grid: Length) -> Area? {
   Area.of(left, top, left + @width(), top + @height())
 }
 
+// Moves the right or bottom edge to the next line of the grid.
+pub fn Area.stretched(self, direction: Direction, grid: Length) -> Area? {
+  Area.of(@left, @top, next_line(@right, direction.x, grid), next_line(@bottom, direction.y, grid))
+}
+
 fn next_line(from: Position, sign: Int, grid: Length) -> Int {
   match sign {
     0 => from

@@ -7,12 +7,53 @@ import ./ground { Direction }
 // Returns false if the key does nothing here.
 pub fn press(edit app: App, key: Key, mods: Mods) -> Bool {
   if mods.has_ctrl or mods.has_alt { return false }
+  app.notice = :quiet
   if direction_of(key) is some(direction) {
-    steps = if is_shifted(key, mods) { 5 } else { 1 }
-    for _ in 0..steps { app.move_cursor(direction) }
+    steer(edit app, direction, is_shifted(key, mods))
     return true
   }
 
+  press_anywhere(edit app, key)
+    or if app.hand is :empty {
+      press_empty_handed(edit app, key)
+    } else {
+      press_holding(edit app, key)
+    }
+}
+
+fn steer(edit app: App, direction: Direction, with_shift: Bool) {
+  if not with_shift {
+    app.move(direction)
+  } else if app.hand is :empty {
+    for _ in 0..5 { app.move(direction) }
+  } else {
+    app.stretch(direction)
+  }
+}
+
+fn press_empty_handed(edit app: App, key: Key) -> Bool {
+  match key {
+    :char('b') => app.start_bed()
+    :char('B') => app.redraw_bed()
+    :char('r') => app.ask_bed_name()
+    :char('X') => app.remove_bed()
+    else => return false
+  }
+
+  true
+}
+
+fn press_holding(edit app: App, key: Key) -> Bool {
+  match key {
+    :enter => app.put_down()
+    :escape => app.hand = :empty
+    else => return false
+  }
+
+  true
+}
+
+fn press_anywhere(edit app: App, key: Key) -> Bool {
   match key {
     :char('.') => app.turn_calendar(:days(1))
     :char(',') => app.turn_calendar(:days(-1))
@@ -24,6 +65,7 @@ pub fn press(edit app: App, key: Key, mods: Mods) -> Bool {
     :char('<') | :page_up => app.turn_calendar(:months(-12))
     :char('n') => app.go_to_change(is_later: true)
     :char('N') => app.go_to_change(is_later: false)
+    :char('g') => app.dialog = :go_to("")
     :char('t') => app.go_to(app.today)
     :char('+' | '=') => app.zoom_in()
     :char('-') => app.zoom_out()

@@ -1,6 +1,7 @@
 // Draws the garden from above. A square of ground is two columns wide, so that it looks square.
 import extra/tui { Frame, Style }
-import ./app { App }
+import ./app { App, Sketch }
+import ./beds
 import ./camera { Squares }
 import ./ground { Area }
 import ./palette
@@ -15,7 +16,21 @@ pub fn draw(edit frame: Frame, app: App) {
     }
   }
 
-  fill(edit frame, squares_of(app, app.cursor), "[]", palette.cursor)
+  match app.hand {
+    :empty => fill(edit frame, squares_of(app, app.cursor), "[]", palette.cursor)
+    :bed(sketch) => draw_sketch(edit frame, app, sketch)
+  }
+}
+
+// Only the outline is drawn, so that the patches in the bed show through.
+fn draw_sketch(edit frame: Frame, app: App, sketch: Sketch) {
+  is_blocked = beds.obstacle(app.beds(), sketch.original, sketch.bed) is not none
+  (glyphs, style) = if is_blocked { ("xx", palette.blocked) } else { ("##", palette.held) }
+  all = squares_of(app, sketch.bed.area)
+  fill(edit frame, Squares { ..all, bottom: all.top + 1 }, glyphs, style)
+  fill(edit frame, Squares { ..all, top: all.bottom - 1 }, glyphs, style)
+  fill(edit frame, Squares { ..all, right: all.left + 1 }, glyphs, style)
+  fill(edit frame, Squares { ..all, left: all.right - 1 }, glyphs, style)
 }
 
 fn squares_of(app: App, area: Area) -> Squares { app.camera.squares(area, app.scale()) }
@@ -36,8 +51,7 @@ fn draw_meter_marks(edit frame: Frame, app: App) {
 
 // A name goes on the path above its bed, and gives way to any bed that's there.
 fn draw_beds(edit frame: Frame, app: App) {
-  beds = app.beds()
-  for bed in beds {
+  for bed in app.beds() {
     squares = squares_of(app, bed.area)
     name = tui.truncate(bed.name, (squares.right - squares.left) * 2)
     frame.put(squares.left * 2, squares.top - 1, name, Style {
@@ -46,7 +60,7 @@ fn draw_beds(edit frame: Frame, app: App) {
     })
   }
 
-  for bed in beds {
+  for bed in app.beds() {
     fill(edit frame, squares_of(app, bed.area), ". ", palette.soil)
   }
 }

@@ -2,6 +2,7 @@
 import extra/term_ui as ui
 import extra/tui { Style }
 import ./app { App }
+import ./beds { Bed }
 import ./ground { Area, meters }
 import ./palette
 import ./patch { Patch }
@@ -11,16 +12,27 @@ const muted = Style { dim: true }
 
 pub fn show(app: App) {
   ui.column(width: :fixed(31), gap: 1, padding: (1, 0), () => {
-    if app.bed_here() is some(bed) {
-      ui.column(() => {
-        ui.label(bed.name, style: heading)
-        ui.label(size_of(bed.area), style: muted)
-      })
-    } else {
-      ui.label("No bed here", style: muted)
+    match app.hand {
+      :empty => under_cursor(app)
+      :bed(sketch) => describe_bed(sketch.bed)
     }
+  })
+}
 
-    if app.patch_here() is some(index) { describe(app.garden.plantings.patches[index]) }
+fn under_cursor(app: App) {
+  if app.bed_here() is some(bed) {
+    describe_bed(bed)
+  } else {
+    ui.label("No bed here", style: muted)
+  }
+
+  if app.patch_here() is some(index) { describe(app.garden.plantings.patches[index]) }
+}
+
+fn describe_bed(bed: Bed) {
+  ui.row(gap: 1, () => {
+    ui.label(bed.name, style: heading, width: :fill)
+    ui.label(size_of(bed.area), style: muted)
   })
 }
 

@@ -4,6 +4,7 @@ import extra/term_ui as ui
 import extra/tui { Style }
 import ./app { App }
 import ./dates
+import ./dialogs
 import ./ground { meters }
 import ./keys
 import ./map
@@ -17,6 +18,7 @@ pub fn show(edit app: App) {
   ui.canvas(height: :fixed(2), (edit frame) => timeline.draw(edit frame, app))
   ui.row(height: :fill, () => {
     ui.with_size((columns, rows) => {
+      if app.held_area() is some(held) { app.camera.follow(held, app.scale(), columns / 2, rows) }
       app.camera.follow(app.cursor, app.scale(), columns / 2, rows)
       ui.canvas((edit frame) => map.draw(edit frame, app))
     })
@@ -24,7 +26,31 @@ pub fn show(edit app: App) {
     panel.show(app)
   })
 
-  ui.label(" arrows move  [ ] week  < > year  + - zoom  q quit", style: Style { dim: true })
+  ui.column(padding: (1, 0), () => {
+    notice(app)
+    ui.label(hints(app), style: Style { dim: true })
+  })
+
+  dialogs.show(edit app)
+}
+
+fn notice(app: App) {
+  match app.notice {
+    :quiet => ui.label(advice(app))
+    :done(text) => ui.label(text, style: Style { color: :green })
+    :problem(text) => ui.label(text, style: Style { color: :yellow, bold: true })
+  }
+}
+
+fn advice(app: App) -> Str {
+  if app.hand is :empty and app.beds().is_empty() { "Press b to draw a bed." } else { " " }
+}
+
+fn hints(app: App) -> Str {
+  match app.hand {
+    :empty => "b bed  [ ] week  < > year  + - zoom  q quit"
+    :bed(_) => "arrows move  Shift-arrows or HJKL resize  + - zoom  Enter put down  Esc cancel"
+  }
 }
 
 fn title_bar(app: App) {

@@ -1,4 +1,4 @@
-import ./driver { Driver }
+import ./driver { Driver, escape }
 import ./helpers { area, garden_with, lettuce, peas }
 import ./patch { Patch, Spacing }
 
@@ -47,4 +47,12 @@ test "the map has a dot for each plant that's counted" {
   var driver = Driver(garden_with([patch]))
   expect driver.press("").count("•") == 8
   expect driver.press("l").contains("8 plants (4 × 2)")
+}
+
+test "a date or a year can be typed" {
+  var driver = Driver()
+  expect driver.press("g2028-02-29\r").contains("Tue 29 Feb 2028")
+  expect driver.press("g2025\r").contains("Fri 28 Feb 2025")
+  expect driver.press("g2027-02-30\r").contains("That isn't a date or a year.")
+  expect driver.press("{escape}g9999-12-31\r.>").contains("31 Dec 9999")
 }

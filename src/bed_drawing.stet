@@ -1,0 +1,70 @@
+// Drawing, renaming and removing beds.
+part of app
+
+// A bed that's being drawn. The garden keeps `original` until the new shape is put down.
+pub data Sketch { bed: Bed, original: Bed? }
+
+pub fn App.start_bed(edit self) {
+  (left, top) = (@cursor.left, @cursor.top)
+  area = Area.of(left, top, left + 240, top + 120) else @cursor
+  beds = @beds()
+  var number = 1
+  while beds.any(bed => bed.name == "Bed {number}") { number += 1 }
+  @hand = :bed(Sketch { bed: Bed { name: "Bed {number}", area }, original: none })
+}
+
+pub fn App.redraw_bed(edit self) {
+  bed = @chosen_bed() else return
+  @hand = :bed(Sketch { bed, original: bed })
+}
+
+pub fn App.ask_bed_name(edit self) {
+  bed = @chosen_bed() else return
+  @dialog = :bed_name(Naming { bed, typed: bed.name })
+}
+
+pub fn App.rename_bed(edit self, bed: Bed, typed: Str) {
+  name = unicode.trim(typed)
+  @dialog = :closed
+  if not name.is_empty() { _ = @change_bed(bed, Bed { ..bed, name }) }
+}
+
+pub fn App.remove_bed(edit self) {
+  bed = @chosen_bed() else return
+  if @change_bed(bed, none) {
+    @notice = :done("Removed {bed.name}. Its soil keeps its history.")
+  }
+}
+
+fn App.put_down_bed(edit self, sketch: Sketch) {
+  if not @change_bed(sketch.original, sketch.bed) { return }
+  @hand = :empty
+  if sketch.original is none {
+    @dialog = :bed_name(Naming { bed: sketch.bed, typed: "" })
+    return
+  }
+
+  stranded = @garden.plantings.patches.count(patch => {
+    patch.stay.first.year >= @day.year and @garden.bed_of(patch) is none
+  })
+
+  if stranded > 0 {
+    @notice = :problem("{stranded.with_noun("patch is", "patches are")} now outside the beds.")
+  }
+}
+
+fn App.chosen_bed(edit self) -> Bed? {
+  bed = @bed_here()
+  if bed is none { @notice = :problem("There's no bed here.") }
+  bed
+}
+
+fn App.change_bed(edit self, before: Bed?, after: Bed?) -> Bool {
+  if before == after { return true }
+  @garden.change_bed(@day.year, before, after) catch overlap {
+    @notice = :problem("That would overlap {overlap.other.name}.")
+    return false
+  }
+
+  true
+}
