@@ -8,6 +8,7 @@ import ./camera { Camera }
 import ./dates { Step }
 import ./garden { Garden }
 import ./ground { Area, Direction, Length, Position }
+import ./history { History }
 
 // The sizes that a square of the map can stand for, in centimeters.
 const scales: [Length; 5] = [5, 10, 20, 50, 100]
@@ -22,7 +23,7 @@ pub data Naming { bed: Bed, typed: Text }
 pub type Notice = quiet | done(Text) | problem(Text)
 
 pub data App {
-  garden: Garden,
+  history: History,
   today: Date,
   // The day that the calendar is turned to.
   day: Date,
@@ -34,17 +35,32 @@ pub data App {
   notice: Notice = :quiet,
 }
 
-pub fn App.new(garden: Garden, today: Date) -> App { App { garden, today, day: today } }
+pub fn App.new(garden: Garden, today: Date) -> App {
+  App { history: History(garden), today, day: today }
+}
 
-pub fn App.beds(self) -> List<Bed> { @garden.beds.in_year(@day.year) }
+pub fn App.garden(self) -> read Garden { @history.garden.value }
+
+pub fn App.undo(edit self) {
+  @notice = if @history.undo() {
+    :done("Undone. U redoes it.")
+  } else {
+    :problem("Nothing to undo.")
+  }
+}
+
+pub fn App.redo(edit self) {
+  @notice = if @history.redo() { :done("Redone.") } else { :problem("Nothing to redo.") }
+}
+
+pub fn App.beds(self) -> List<Bed> { @garden().beds.in_year(@day.year) }
 
 // A large square can have parts of several. These return the one that the map draws on top.
 pub fn App.bed_here(self) -> Bed? { @beds().last_where(bed => bed.area.overlaps(@cursor)) }
 
 pub fn App.patch_here(self) -> Size? {
-  @garden.plantings.patches.find_last_where(patch => {
-    patch.stay.includes(@day) and patch.area.overlaps(@cursor)
-  })
+  @garden().plantings.patches
+    .find_last_where(patch => { patch.stay.includes(@day) and patch.area.overlaps(@cursor) })
 }
 
 pub fn App.turn_calendar(edit self, step: Step) {
@@ -76,7 +92,7 @@ pub fn App.go_to_typed(edit self, typed: Str) {
 
 // Turns to the nearest day, later or earlier, on which a patch appears or is gone.
 pub fn App.go_to_change(edit self, is_later: Bool) {
-  patches = @garden.plantings.patches
+  patches = @garden().plantings.patches
   changes = patches.map(patch => patch.stay.first)
     + patches.filter_map(patch => patch.stay.last.plus_days(1))
   nearest = if is_later {

@@ -25,7 +25,7 @@ test "a bed can't be put down on another, and Esc leaves the garden as it was" {
 test "a redrawn bed leaves its patches where they are, and says so" {
   var driver = Driver(garden_with([peas()]))
   expect driver.press("Bl\r").contains("1 patch is now outside the beds.")
-  expect driver.app.garden.plantings.patches == [peas()]
+  expect driver.app.garden().plantings.patches == [peas()]
 }
 
 test "a bed is renamed and removed, and an earlier year still has it" {
@@ -38,4 +38,19 @@ test "a bed is renamed and removed, and an earlier year still has it" {
 test "the calendar waits while a bed is held" {
   var driver = Driver(garden_with([]))
   expect driver.press("B>").contains("1 May 2027")
+}
+
+test "changes are undone and redone in order, and a new change ends the redoing" {
+  var driver = Driver(garden_with([]))
+  _ = driver.press("r{erase}Salads\rX")
+  expect driver.press("u").contains("Salads")
+  expect driver.press("u").contains("Home")
+  expect driver.press("u").contains("Nothing to undo.")
+  expect driver.press("U").contains("Salads")
+  expect driver.press("r!\rU").contains("Nothing to redo.")
+}
+
+test "a change that's refused isn't a step to undo" {
+  var driver = Driver(garden_with([]))
+  expect driver.press("b\r{escape}B\ru").contains("Nothing to undo.")
 }

@@ -44,8 +44,8 @@ fn App.put_down_bed(edit self, sketch: Sketch) {
     return
   }
 
-  stranded = @garden.plantings.patches.count(patch => {
-    patch.stay.first.year >= @day.year and @garden.bed_of(patch) is none
+  stranded = @garden().plantings.patches.count(patch => {
+    patch.stay.first.year >= @day.year and @garden().bed_of(patch) is none
   })
 
   if stranded > 0 {
@@ -61,7 +61,8 @@ fn App.chosen_bed(edit self) -> Bed? {
 
 fn App.change_bed(edit self, before: Bed?, after: Bed?) -> Bool {
   if before == after { return true }
-  @garden.change_bed(@day.year, before, after) catch overlap {
+  year = @day.year
+  @history.change((edit draft) => draft.change_bed(year, before, after)) catch overlap {
     @notice = :problem("That would overlap {overlap.other.name}.")
     return false
   }

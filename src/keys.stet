@@ -37,6 +37,8 @@ fn press_empty_handed(edit app: App, key: Key) -> Bool {
     :char('B') => app.redraw_bed()
     :char('r') => app.ask_bed_name()
     :char('X') => app.remove_bed()
+    :char('u') => app.undo()
+    :char('U') => app.redo()
     else => return false
   }
 

@@ -10,7 +10,7 @@ import ./patch { Patch }
 pub fn draw(edit frame: Frame, app: App) {
   draw_meter_marks(edit frame, app)
   draw_beds(edit frame, app)
-  for patch in app.garden.plantings.patches {
+  for patch in app.garden().plantings.patches {
     if patch.stay.includes(app.day) {
       draw_patch(edit frame, app, patch, palette.of_family(patch.family))
     }

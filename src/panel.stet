@@ -26,7 +26,7 @@ fn under_cursor(app: App) {
     ui.label("No bed here", style: muted)
   }
 
-  if app.patch_here() is some(index) { describe(app.garden.plantings.patches[index]) }
+  if app.patch_here() is some(index) { describe(app.garden().plantings.patches[index]) }
 }
 
 fn describe_bed(bed: Bed) {

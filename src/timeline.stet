@@ -15,7 +15,7 @@ pub fn draw(edit frame: Frame, app: App) {
   }
 
   frame.put(0, 1, "─".repeat(frame.columns), palette.grass)
-  for patch in app.garden.plantings.patches {
+  for patch in app.garden().plantings.patches {
     if patch.area.overlaps(app.cursor) {
       draw_stay(edit frame, patch, year, palette.of_family(patch.family))
     }

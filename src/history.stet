@@ -1,0 +1,33 @@
+// The garden, with the versions that undo and redo lead to. They're Frozen because the interface
+// copies its whole state at each key.
+import ./garden { Garden }
+
+pub type History {
+  pub readonly garden: Frozen<Garden>,
+  undone: List<Frozen<Garden>> = [],
+  earlier: List<Frozen<Garden>> = [],
+}
+
+pub fn History.new(take garden: Garden) -> History { History { garden: Frozen.of(garden) } }
+
+// A change that fails, or that changes nothing, leaves no trace.
+pub fn History.change<E>(edit self, apply: fn(edit Garden) fails E) {
+  var changed = copy @garden.value
+  apply(edit changed)
+  if changed == @garden.value { return }
+  @earlier.push(replace(edit @garden, Frozen.of(changed)))
+  @undone.clear()
+}
+
+// These return false if there's no version to go to.
+pub fn History.undo(edit self) -> Bool {
+  version = @earlier.pop() else return false
+  @undone.push(replace(edit @garden, version))
+  true
+}
+
+pub fn History.redo(edit self) -> Bool {
+  version = @undone.pop() else return false
+  @earlier.push(replace(edit @garden, version))
+  true
+}
