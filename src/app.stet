@@ -1,20 +1,21 @@
 // The state of the interface, and what the gardener can do to it. There are no ports here.
-part bed_drawing
+part bed_drawing, carrying
 
 import time { Date }
 import unicode
 import ./beds { Bed }
 import ./camera { Camera }
-import ./dates { Step }
+import ./dates { Stay, Step }
 import ./garden { Garden }
 import ./ground { Area, Direction, Length, Position }
 import ./history { History }
+import ./patch { Patch }
 
 // The sizes that a square of the map can stand for, in centimeters.
 const scales: [Length; 5] = [5, 10, 20, 50, 100]
 
 // What the gardener is holding. It isn't part of the garden until she puts it down.
-pub type Hand = empty | bed(Sketch)
+pub type Hand = empty | bed(Sketch) | patch(Carried)
 
 pub type Dialog = closed | bed_name(Naming) | go_to(Text)
 pub data Naming { bed: Bed, typed: Text }
@@ -63,13 +64,16 @@ pub fn App.patch_here(self) -> Size? {
     .find_last_where(patch => { patch.stay.includes(@day) and patch.area.overlaps(@cursor) })
 }
 
+// A patch that's being carried goes along, to be planted on the new day.
 pub fn App.turn_calendar(edit self, step: Step) {
-  if @hand is :bed(_) {
-    @notice = :problem("Put the bed down first, since it belongs to this year's layout.")
-    return
+  match edit @hand {
+    :empty => @day = dates.after(@day, step) else return
+    :bed(_) => @notice = :problem("Put the bed down first, since it belongs to this year's layout.")
+    :patch(carried) => {
+      carried.patch.stay = carried.patch.stay.shifted(step) else return
+      @day = carried.patch.stay.first
+    }
   }
-
-  if dates.after(@day, step) is some(day) { @day = day }
 }
 
 pub fn App.go_to(edit self, day: Date) { @turn_calendar(:days(time.days_between(@day, day))) }
@@ -110,6 +114,7 @@ pub fn App.held_area(self) -> Area? {
   match @hand {
     :empty => none
     :bed(sketch) => sketch.bed.area
+    :patch(carried) => carried.patch.area
   }
 }
 
@@ -117,6 +122,7 @@ fn App.set_held_area(edit self, area: Area) {
   match edit @hand {
     :empty => {}
     :bed(sketch) => sketch.bed.area = area
+    :patch(carried) => carried.patch.area = area
   }
 }
 
@@ -142,6 +148,7 @@ pub fn App.put_down(edit self) {
   match @hand {
     :empty => {}
     :bed(sketch) => @put_down_bed(sketch)
+    :patch(carried) => @put_down_patch(carried)
   }
 }
 

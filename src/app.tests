@@ -1,6 +1,6 @@
 // These tests type keys, as the gardener would.
 import ./driver { Driver, erase, escape }
-import ./helpers { area, garden_with, home_bed, peas }
+import ./helpers { area, garden_with, home_bed, lettuce, peas, stay }
 
 test "a bed is drawn, sized and named" {
   var driver = Driver()
@@ -53,4 +53,51 @@ test "changes are undone and redone in order, and a new change ends the redoing"
 test "a change that's refused isn't a step to undo" {
   var driver = Driver(garden_with([]))
   expect driver.press("b\r{escape}B\ru").contains("Nothing to undo.")
+}
+
+fn Driver.patches(self) -> List<Patch> { @app.garden().plantings.patches }
+
+test "a patch is moved and resized, and its count follows" {
+  var driver = Driver(garden_with([peas()]))
+  expect driver.press("\rllL").contains("16 plants (4 × 4)")
+  expect driver.press("L").contains("20 plants (5 × 4)")
+  expect driver.patches() == [peas()]
+  _ = driver.press("\r")
+  expect driver.patches() == [Patch { ..peas(), area: area(40, 0, 140, 100) }]
+}
+
+test "a patch stays in the hand if it's off the bed, too small or on taken ground" {
+  var driver = Driver(garden_with([peas(), lettuce()]))
+  expect driver.press("\rk\r").contains("has to lie inside one bed")
+  expect driver.press("jHHHH\r").contains("Not one whole plant fits")
+  expect driver.press("L.\r").contains("That ground is taken: Lettuce, 1 Jul – 31 Aug 2027.")
+  _ = driver.press(escape)
+  expect driver.patches() == [peas(), lettuce()]
+}
+
+test "a copy is carried into next year" {
+  var driver = Driver(garden_with([peas()]))
+  _ = driver.press("y>\r")
+  expect driver.patches() == [peas(), Patch { ..peas(), stay: stay("2028-04-01", "2028-06-30") }]
+}
+
+test "a patch turns with its rows" {
+  rows = Patch {
+    ..peas(),
+    area: area(0, 0, 120, 40),
+    spacing: patch.Spacing { across: 5, down: 40 },
+  }
+
+  var driver = Driver(garden_with([rows]))
+  screen = driver.press("\ro\r")
+  expect screen.contains("24 plants (1 × 24)") and screen.contains("40 × 5 cm apart")
+}
+
+test "clearing ends a patch on this day, and deleting forgets it" {
+  var driver = Driver(garden_with([peas()]))
+  _ = driver.press("c")
+  expect driver.patches() == [Patch { ..peas(), stay: stay("2027-04-01", "2027-05-01") }]
+  expect driver.press(".x").contains("Nothing grows here on this day.")
+  _ = driver.press(",x")
+  expect driver.patches().is_empty()
 }

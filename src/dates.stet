@@ -23,6 +23,10 @@ pub fn after(day: Date, step: Step) -> Date? {
   }
 }
 
+pub fn Stay.shifted(self, step: Step) -> Stay? {
+  Stay.of(try after(@first, step), try after(@last, step))
+}
+
 // Such as "1 Apr – 30 Jun 2027", or "20 Oct 2026 – 5 Jul 2027".
 pub fn Stay.label(self) -> Text {
   first = if @first.year == @last.year { day_and_month(@first) } else { label(@first) }

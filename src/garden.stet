@@ -16,6 +16,14 @@ pub data Garden {
 // Why a patch can't go where it is.
 pub type Refusal = outside_beds | no_room_for_a_plant | taken(Patch)
 
+pub fn Refusal.message(self) -> Text {
+  match self {
+    :outside_beds => "A patch has to lie inside one bed."
+    :no_room_for_a_plant => "Not one whole plant fits at this spacing."
+    :taken(holder) => "That ground is taken: {holder.crop}, {holder.stay.label()}."
+  }
+}
+
 pub fn Garden.refusal(self, patch: Patch, replacing: Size?) -> Refusal? {
   require if replacing is some(index) { index < @plantings.patches.size }
 

@@ -33,6 +33,10 @@ fn steer(edit app: App, direction: Direction, with_shift: Bool) {
 
 fn press_empty_handed(edit app: App, key: Key) -> Bool {
   match key {
+    :enter => app.pick_up()
+    :char('y') => app.pick_up_copy()
+    :char('c') => app.clear_patch()
+    :char('x') | :delete => app.delete_patch()
     :char('b') => app.start_bed()
     :char('B') => app.redraw_bed()
     :char('r') => app.ask_bed_name()
@@ -48,6 +52,7 @@ fn press_empty_handed(edit app: App, key: Key) -> Bool {
 fn press_holding(edit app: App, key: Key) -> Bool {
   match key {
     :enter => app.put_down()
+    :char('o') => app.turn_patch()
     :escape => app.hand = :empty
     else => return false
   }

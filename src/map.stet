@@ -1,6 +1,6 @@
 // Draws the garden from above. A square of ground is two columns wide, so that it looks square.
 import extra/tui { Frame, Style }
-import ./app { App, Sketch }
+import ./app { App, Carried, Sketch }
 import ./beds
 import ./camera { Squares }
 import ./ground { Area }
@@ -10,16 +10,43 @@ import ./patch { Patch }
 pub fn draw(edit frame: Frame, app: App) {
   draw_meter_marks(edit frame, app)
   draw_beds(edit frame, app)
+  match app.hand {
+    :empty => {
+      draw_patches(edit frame, app)
+      fill(edit frame, squares_of(app, app.cursor), "[]", palette.cursor)
+    }
+    :bed(sketch) => {
+      draw_patches(edit frame, app)
+      draw_sketch(edit frame, app, sketch)
+    }
+    :patch(carried) => draw_carrying(edit frame, app, carried)
+  }
+}
+
+fn draw_patches(edit frame: Frame, app: App) {
   for patch in app.garden().plantings.patches {
     if patch.stay.includes(app.day) {
-      draw_patch(edit frame, app, patch, palette.of_family(patch.family))
+      style = palette.of_family(patch.family)
+      draw_plants(edit frame, app, patch, squares_of(app, patch.area), style)
+      draw_name(edit frame, app, patch, style)
+    }
+  }
+}
+
+// Shows what holds the ground on any of the carried patch's days, and not just on the first.
+fn draw_carrying(edit frame: Frame, app: App, carried: Carried) {
+  patch = carried.patch
+  for index, other in app.garden().plantings.patches {
+    if carried.original != some(index) and other.stay.overlaps(patch.stay) {
+      fill(edit frame, squares_of(app, other.area), "//", palette.taken)
+      draw_name(edit frame, app, other, palette.taken)
     }
   }
 
-  match app.hand {
-    :empty => fill(edit frame, squares_of(app, app.cursor), "[]", palette.cursor)
-    :bed(sketch) => draw_sketch(edit frame, app, sketch)
-  }
+  is_blocked = app.garden().refusal(patch, carried.original) is not none
+  style = if is_blocked { palette.blocked } else { palette.held }
+  draw_plants(edit frame, app, patch, squares_of(app, patch.area), style)
+  draw_name(edit frame, app, patch, style)
 }
 
 // Only the outline is drawn, so that the patches in the bed show through.
@@ -63,11 +90,6 @@ fn draw_beds(edit frame: Frame, app: App) {
   for bed in app.beds() {
     fill(edit frame, squares_of(app, bed.area), ". ", palette.soil)
   }
-}
-
-fn draw_patch(edit frame: Frame, app: App, patch: Patch, style: Style) {
-  draw_plants(edit frame, app, patch, squares_of(app, patch.area), style)
-  draw_name(edit frame, app, patch, style)
 }
 
 // Draws these squares of a patch, with a dot wherever a plant stands. The left and bottom edges are

@@ -6,6 +6,7 @@ pub const grass = Style { color: :numbered(243), background: :numbered(233) }
 pub const soil = Style { color: :numbered(137), background: :numbered(237) }
 pub const cursor = Style { color: :numbered(231), background: :numbered(16), reverse: true }
 pub const held = Style { color: :numbered(16), background: :numbered(157) }
+pub const taken = Style { color: :numbered(250), background: :numbered(240) }
 pub const blocked = Style { color: :numbered(16), background: :numbered(248) }
 
 pub fn of_family(family: Family) -> Style {

@@ -15,6 +15,7 @@ pub fn show(app: App) {
     match app.hand {
       :empty => under_cursor(app)
       :bed(sketch) => describe_bed(sketch.bed)
+      :patch(carried) => describe(carried.patch)
     }
   })
 }

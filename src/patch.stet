@@ -44,6 +44,12 @@ pub fn Patch.count(self) -> Size {
   @columns() * @rows()
 }
 
+// Gives the patch a quarter turn, rows and all. Returns none if that would take it out of range.
+pub fn Patch.turned(self) -> Patch? {
+  area = try Area.of(@area.left, @area.top, @area.left + @area.height(), @area.top + @area.width())
+  Patch { ..self, area, spacing: Spacing { across: @spacing.down, down: @spacing.across } }
+}
+
 pub fn Patch.clashes_with(self, other: Patch) -> Bool {
   // Two patches clash exactly when some spot is in both of them on some day.
   claim if not result {

@@ -15,12 +15,15 @@ pub fn draw(edit frame: Frame, app: App) {
   }
 
   frame.put(0, 1, "─".repeat(frame.columns), palette.grass)
-  for patch in app.garden().plantings.patches {
-    if patch.area.overlaps(app.cursor) {
+  focus = app.held_area() else app.cursor
+  for index, patch in app.garden().plantings.patches {
+    is_lifted = app.hand is :patch(carried) and carried.original == some(index)
+    if patch.area.overlaps(focus) and not is_lifted {
       draw_stay(edit frame, patch, year, palette.of_family(patch.family))
     }
   }
 
+  if app.hand is :patch(carried) { draw_stay(edit frame, carried.patch, year, palette.held) }
   frame.put(column_of(app.day, frame.columns), 1, "┃", palette.cursor)
 }
 

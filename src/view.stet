@@ -42,13 +42,19 @@ fn notice(app: App) {
   }
 }
 
-fn advice(app: App) -> Str {
-  if app.hand is :empty and app.beds().is_empty() { "Press b to draw a bed." } else { " " }
+fn advice(app: App) -> Text {
+  match app.hand {
+    :empty => if app.beds().is_empty() { "Press b to draw a bed." } else { " " }
+    :bed(_) => "Patches and the soil's history stay where they are, whatever becomes of a bed."
+    :patch(carried) => app.garden().refusal(carried.patch, carried.original)?.message()
+      else "Turning the calendar moves this patch's dates."
+  }
 }
 
 fn hints(app: App) -> Str {
   match app.hand {
-    :empty => "b bed  [ ] week  < > year  + - zoom  q quit"
+    :patch(_) => "arrows move  Shift-arrows resize  o turn  Enter put down  Esc cancel"
+    :empty => "Enter pick up  b bed  [ ] week  < > year  + - zoom  q quit"
     :bed(_) => "arrows move  Shift-arrows or HJKL resize  + - zoom  Enter put down  Esc cancel"
   }
 }
