@@ -4,6 +4,16 @@ import ./ground { Area, Length }
 // A block of the map's squares. Like an Area, it ends just before `right` and `bottom`.
 pub data Squares { left: Int, top: Int, right: Int, bottom: Int }
 
+// The result may be empty.
+pub fn Squares.shared_with(self, other: Squares) -> Squares {
+  Squares {
+    left: max(@left, other.left),
+    top: max(@top, other.top),
+    right: min(@right, other.right),
+    bottom: min(@bottom, other.bottom),
+  }
+}
+
 // `left` and `top` are the ground at the map's top left corner, in centimeters.
 pub data Camera { left: Int = -20, top: Int = -20 }
 

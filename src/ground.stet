@@ -27,6 +27,15 @@ pub fn Area.overlaps(self, other: Area) -> Bool {
   @left < other.right and other.left < @right and @top < other.bottom and other.top < @bottom
 }
 
+pub fn Area.shared_with(self, other: Area) -> Area? {
+  Area.of(
+    max(@left, other.left),
+    max(@top, other.top),
+    min(@right, other.right),
+    min(@bottom, other.bottom),
+  )
+}
+
 pub fn Area.contains(self, inner: Area) -> Bool {
   @left <= inner.left and inner.right <= @right and @top <= inner.top and inner.bottom <= @bottom
 }

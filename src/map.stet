@@ -27,26 +27,41 @@ fn draw_patches(edit frame: Frame, app: App) {
   for patch in app.garden().plantings.patches {
     if patch.stay.includes(app.day) {
       style = palette.of_family(patch.family)
-      draw_plants(edit frame, app, patch, squares_of(app, patch.area), style)
+      draw_plants(edit frame, app, patch, patch.area, ' ', style)
       draw_name(edit frame, app, patch, style)
     }
   }
 }
 
-// Shows what holds the ground on any of the carried patch's days, and not just on the first.
 fn draw_carrying(edit frame: Frame, app: App, carried: Carried) {
   patch = carried.patch
+  relatives = app.garden().relatives_of(patch, carried.original)
+
+  // Red comes last, so that it's never hidden.
+  warnings = relatives.upcoming.map(other => (other.area, Char('?'), palette.too_soon))
+    + relatives.recent.map(other => (other.area, Char('!'), palette.too_recent))
+  for (area, mark, style) in warnings { fill(edit frame, squares_of(app, area), "{mark} ", style) }
+
+  // This shows what holds the ground on any of the patch's days, and not just on the first.
   for index, other in app.garden().plantings.patches {
-    if carried.original != some(index) and other.stay.overlaps(patch.stay) {
-      fill(edit frame, squares_of(app, other.area), "//", palette.taken)
-      draw_name(edit frame, app, other, palette.taken)
+    if carried.original == some(index) or not other.stay.overlaps(patch.stay) { continue }
+    squares = squares_of(app, other.area)
+    fill(edit frame, squares, "//", palette.taken)
+    draw_name(edit frame, app, other, palette.taken)
+    for (area, _, style) in warnings {
+      fill(edit frame, squares.shared_with(squares_of(app, area)), "//", style)
     }
   }
 
   is_blocked = app.garden().refusal(patch, carried.original) is not none
-  style = if is_blocked { palette.blocked } else { palette.held }
-  draw_plants(edit frame, app, patch, squares_of(app, patch.area), style)
-  draw_name(edit frame, app, patch, style)
+  held = if is_blocked { palette.blocked } else { palette.held }
+  draw_plants(edit frame, app, patch, patch.area, ' ', held)
+  draw_name(edit frame, app, patch, held)
+  for (area, mark, style) in warnings {
+    if patch.area.shared_with(area) is some(part) {
+      draw_plants(edit frame, app, patch, part, mark, palette.under_hand(style))
+    }
+  }
 }
 
 // Only the outline is drawn, so that the patches in the bed show through.
@@ -92,9 +107,10 @@ fn draw_beds(edit frame: Frame, app: App) {
   }
 }
 
-// Draws these squares of a patch, with a dot wherever a plant stands. The left and bottom edges are
+// Draws this part of a patch, with a dot wherever a plant stands. The left and bottom edges are
 // marked, to tell it from a relative next to it.
-fn draw_plants(edit frame: Frame, app: App, patch: Patch, squares: Squares, style: Style) {
+fn draw_plants(edit frame: Frame, app: App, patch: Patch, part: Area, filler: Char, style: Style) {
+  squares = squares_of(app, part)
   scale = app.scale()
   whole = squares_of(app, patch.area)
 
@@ -107,8 +123,8 @@ fn draw_plants(edit frame: Frame, app: App, patch: Patch, squares: Squares, styl
     for column in max(squares.left * 2, 0)..min(squares.right * 2, frame.columns) {
       is_plant = is_plant_row
         and has_plant(left + column * scale, scale, patch.spacing.across, patch.columns())
-      glyph = if is_plant { "•" } else if column == whole.left * 2 { "▏" } else { " " }
-      frame.put(column, row, glyph, row_style)
+      glyph = if is_plant { '•' } else if column == whole.left * 2 { '▏' } else { filler }
+      frame.put(column, row, "{glyph}", row_style)
     }
   }
 }

@@ -8,7 +8,17 @@ pub const cursor = Style { color: :numbered(231), background: :numbered(16), rev
 pub const held = Style { color: :numbered(16), background: :numbered(157) }
 pub const taken = Style { color: :numbered(250), background: :numbered(240) }
 pub const blocked = Style { color: :numbered(16), background: :numbered(248) }
+pub const too_recent = Style { color: :numbered(217), background: :numbered(160) }
+pub const too_soon = Style { color: :numbered(16), background: :numbered(172) }
 
 pub fn of_family(family: Family) -> Style {
   Style { color: :numbered(231), background: :numbered(family.color) }
+}
+
+// A paler shade of a warning, so that the carried patch stands out from the ground around it.
+pub fn under_hand(warning: Style) -> Style {
+  Style {
+    color: :numbered(16),
+    background: :numbered(if warning == too_recent { 203 } else { 221 }),
+  }
 }

@@ -3,6 +3,7 @@ import extra/term_ui as ui
 import extra/tui { Style }
 import ./app { App }
 import ./beds { Bed }
+import ./dates
 import ./ground { Area, meters }
 import ./palette
 import ./patch { Patch }
@@ -15,7 +16,7 @@ pub fn show(app: App) {
     match app.hand {
       :empty => under_cursor(app)
       :bed(sketch) => describe_bed(sketch.bed)
-      :patch(carried) => describe(carried.patch)
+      :patch(carried) => describe(app, carried.patch, carried.original)
     }
   })
 }
@@ -27,7 +28,7 @@ fn under_cursor(app: App) {
     ui.label("No bed here", style: muted)
   }
 
-  if app.patch_here() is some(index) { describe(app.garden().plantings.patches[index]) }
+  if app.patch_here() is some(index) { describe(app, app.garden().plantings.patches[index], index) }
 }
 
 fn describe_bed(bed: Bed) {
@@ -37,7 +38,7 @@ fn describe_bed(bed: Bed) {
   })
 }
 
-fn describe(patch: Patch) {
+fn describe(app: App, patch: Patch, own_index: Size?) {
   ui.column(() => {
     ui.label(" {patch.crop}", style: Style { ..palette.of_family(patch.family), bold: true })
     ui.label("{patch.family.title}, {size_of(patch.area)}")
@@ -46,6 +47,21 @@ fn describe(patch: Patch) {
     ui.label("{patch.spacing.label()} apart")
     ui.label(patch.stay.label())
   })
+
+  relatives = app.garden().relatives_of(patch, own_index)
+  if relatives.recent_under(patch.area) is some(other) {
+    rest = app.garden().rest(patch.family).with_noun("year", "years")
+    ui.text(
+      "! {other.crop} grew here until {dates.label(other.stay.last)}. The family rests {rest}.",
+      style: Style { color: :red, bold: true },
+    )
+  }
+
+  if relatives.upcoming_under(patch.area) is some(other) {
+    ui.text("? {other.crop} follows too soon, on {dates.label(other.stay.first)}.", style: Style {
+      color: :yellow,
+    })
+  }
 }
 
 fn size_of(area: Area) -> Text { "{meters(area.width())} × {meters(area.height())} m" }

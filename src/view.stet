@@ -47,7 +47,7 @@ fn advice(app: App) -> Text {
     :empty => if app.beds().is_empty() { "Press b to draw a bed." } else { " " }
     :bed(_) => "Patches and the soil's history stay where they are, whatever becomes of a bed."
     :patch(carried) => app.garden().refusal(carried.patch, carried.original)?.message()
-      else "Turning the calendar moves this patch's dates."
+      else "Red ground grew relatives too recently. Calendar keys move its dates."
   }
 }
 

@@ -1,0 +1,100 @@
+import time { Date }
+import ./dates { Stay }
+import ./driver { Driver, erase, escape }
+import ./helpers { area, crop, day, garden_with, lettuce, peas }
+
+// Returns the corner of each square that's red, in centimeters.
+fn red_ground(app: App) -> List<(Int, Int)> {
+  var frame = Frame.new((60, 16)), corners = List<(Int, Int)>()
+  draw(edit frame, app)
+  reds = [palette.too_recent.background, palette.under_hand(palette.too_recent).background]
+  for row, runs in frame.runs() {
+    var column = 0
+    for run in runs {
+      for _ in run.text.chars {
+        if column % 2 == 0 and reds.has(run.style.background) {
+          corners.push((app.camera.left + column / 2 * 20, app.camera.top + row * 20))
+        }
+
+        column += 1
+      }
+    }
+  }
+
+  corners
+}
+
+fn beans() -> Patch {
+  crop("Beans", :legume, "2026-05-15", "2026-09-30", area(200, 20, 40, 40))
+}
+
+test "ground is red only while a relative is carried" {
+  var driver = Driver(garden_with([beans(), peas(), lettuce()]))
+  expect red_ground(driver.app).is_empty()
+  _ = driver.press("\r")
+  expect red_ground(driver.app) == [(200, 20), (220, 20), (200, 40), (220, 40)]
+  _ = driver.press(">>")
+  expect red_ground(driver.app).is_empty()
+  _ = driver.press("{escape}g2027-07-01\r\r")
+  expect driver.app.hand is :patch(_) and red_ground(driver.app).is_empty()
+}
+
+test "the same ground is red after its bed is redrawn and renamed" {
+  var driver = Driver(garden_with([beans(), peas()]))
+  _ = driver.press("BhLLJ\rr{erase}Big bed\rl\r")
+  expect driver.app.beds().map(bed => bed.name) == ["Big bed"]
+  expect red_ground(driver.app) == [(200, 20), (220, 20), (200, 40), (220, 40)]
+}
+
+test "a patch may go on red ground, and keeps its warning" {
+  var driver = Driver(garden_with([beans(), peas()]))
+  expect not driver.press("\rlllll").contains("Beans grew here")
+  expect driver.press("l").contains("! Beans grew here until 30")
+  expect driver.press("\r").contains("! Beans grew here") and driver.app.hand is :empty
+  expect driver.press("g2026-06-01\rllllj").contains("? Peas follows too soon")
+}
+
+// There are few of each thing, so that patches often meet.
+type Small = Int where 0 <= it <= 5
+data Sowing { is_legume: Bool, x: Small, y: Small, size: Small, year: Small, month: Small }
+
+fn Sowing.patch(self) -> Patch {
+  first = Date { year: 2022 + @year, month: 1 + @month * 2, day: 15 }
+  Patch {
+    ..peas(),
+    family: if @is_legume { :legume } else { :brassica },
+    spacing: patch.Spacing { across: 10, down: 10 },
+    stay: Stay { first, last: first.plus_months(2) else panic("it's in range") },
+    area: area(@x * 20, @y * 20, 20 + @size * 20, 40),
+  }
+}
+
+test "the red squares are those that a plain reading of the rule gives" (
+  past: List<Sowing>,
+  next: Sowing,
+) {
+  var garden = garden_with([])
+  for sowing in past {
+    garden.plantings.put(sowing.patch()) catch _taken {}
+  }
+
+  held = next.patch()
+  var expected = List<(Int, Int)>()
+  for y in 0..200 by 20 {
+    for x in 0..300 by 20 {
+      is_red = garden.plantings.patches.any(other => {
+        months = if held.family is :legume { 24 } else { 36 }
+        rested = other.stay.last.plus_months(months) else panic("it's in range")
+        other.family == held.family
+          and other.area.left <= x < other.area.right
+          and other.area.top <= y < other.area.bottom
+          and other.stay.last < held.stay.first <= rested
+      })
+
+      if is_red { expected.push((x, y)) }
+    }
+  }
+
+  hand = app.Hand.patch(Carried { patch: held, original: none })
+  expect red_ground(App { ..App(garden, held.stay.first), hand }) == expected
+}
