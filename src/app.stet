@@ -6,6 +6,7 @@ import unicode
 import ./beds { Bed }
 import ./camera { Camera }
 import ./dates { Stay, Step }
+import ./form { Form }
 import ./garden { Garden }
 import ./ground { Area, Direction, Length, Position }
 import ./history { History }
@@ -17,7 +18,7 @@ const scales: [Length; 5] = [5, 10, 20, 50, 100]
 // What the gardener is holding. It isn't part of the garden until she puts it down.
 pub type Hand = empty | bed(Sketch) | patch(Carried)
 
-pub type Dialog = closed | bed_name(Naming) | go_to(Text)
+pub type Dialog = closed | bed_name(Naming) | go_to(Text) | patch_form(Form)
 pub data Naming { bed: Bed, typed: Text }
 
 // The answer to the last key.

@@ -1,5 +1,5 @@
 // These tests type keys, as the gardener would.
-import ./driver { Driver, erase, escape }
+import ./driver { Driver, down, erase, escape, left }
 import ./helpers { area, garden_with, home_bed, lettuce, peas, stay }
 
 test "a bed is drawn, sized and named" {
@@ -100,4 +100,28 @@ test "clearing ends a patch on this day, and deleting forgets it" {
   expect driver.press(".x").contains("Nothing grows here on this day.")
   _ = driver.press(",x")
   expect driver.patches().is_empty()
+}
+
+test "a new patch is typed in, carried and put down" {
+  var driver = Driver(garden_with([]))
+  screen = driver.press("lpOca{down}{left}{down}{erase}20\t30{down}{down}{erase}4w")
+  expect screen.contains("1 May – 28 May 2027, 28 days")
+  _ = driver.press("\r\r")
+  expect driver.patches() == [
+    Patch {
+      crop: "Oca",
+      family: :rose,
+      spacing: patch.Spacing { across: 20, down: 30 },
+      stay: stay("2027-05-01", "2027-05-28"),
+      area: area(20, 0, 60, 60),
+    },
+  ]
+}
+
+test "an edit that runs into the follow-on crop is refused, and a shorter one isn't" {
+  var driver = Driver(garden_with([peas(), lettuce()]))
+  expect driver.press("e{down.repeat(5)}{erase}20w\r\r").contains("That ground is taken")
+  expect driver.press("e{down.repeat(5)}{erase}soon\r").contains("Write the last day as in")
+  _ = driver.press("{erase}1w\r\r")
+  expect driver.patches() == [Patch { ..peas(), stay: stay("2027-04-01", "2027-04-07") }, lettuce()]
 }

@@ -21,6 +21,42 @@ pub fn App.pick_up_copy(edit self) {
   @carry(Carried { patch, original: none })
 }
 
+pub fn App.start_patch(edit self) {
+  (left, top) = (@cursor.left, @cursor.top)
+  area = Area.of(left, top, left + 60, top + 60) else @cursor
+  @dialog = :patch_form(Form {
+    crop: "",
+    family: :other,
+    across: "30",
+    down: "",
+    first: "{@day}",
+    last: "12w",
+    area,
+    may_grow: true,
+  })
+}
+
+pub fn App.edit_patch(edit self) {
+  match @hand {
+    :empty => if @chosen_patch() is some((index, patch)) {
+      @dialog = :patch_form(Form.of(patch, index))
+    }
+    :bed(_) => {}
+    :patch(carried) => @dialog = :patch_form(Form.of(carried.patch, carried.original))
+  }
+}
+
+// The patch goes to her hand and not to the garden, so that she sees any red ground first.
+pub fn App.accept_form(edit self, filled: Form) {
+  patch = filled.patch() catch mistake {
+    @notice = :problem(mistake.message)
+    return
+  }
+
+  (@dialog, @notice) = (:closed, :quiet)
+  @carry(Carried { patch, original: filled.original })
+}
+
 pub fn App.turn_patch(edit self) {
   if edit @hand is :patch(carried) and carried.patch.turned() is some(turned) {
     carried.patch = turned

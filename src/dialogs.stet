@@ -2,6 +2,8 @@
 import extra/term_ui as ui
 import extra/tui { Style }
 import ./app { App }
+import ./families { Family }
+import ./form { Form }
 
 const muted = Style { dim: true }
 
@@ -10,6 +12,7 @@ pub fn show(edit app: App) {
     :closed => {}
     :bed_name(_) => bed_name(edit app)
     :go_to(_) => go_to(edit app)
+    :patch_form(_) => patch_form(edit app)
   }
 }
 
@@ -18,7 +21,7 @@ fn box(edit app: App, title: Str, hint: Str, children: fn(edit App)) {
   ui.dialog(title, title, width: :fixed(60), () => {
     children(edit app)
     ui.label(hint, style: muted)
-    if ui.is_pressed(:escape) { app.dialog = :closed }
+    if ui.is_pressed(:escape) { (app.dialog, app.notice) = (:closed, :quiet) }
   })
 }
 
@@ -47,4 +50,67 @@ fn go_to(edit state: App) {
       }
     },
   )
+}
+
+const patch_fields = ["crop", "family", "across", "down", "first", "last"]
+
+fn patch_form(edit state: App) {
+  hint = "↑ ↓ field · Ctrl-U erases · Enter accepts · Esc cancels"
+  box(edit state, "Patch", hint, (edit app) => {
+    if edit app.dialog is :patch_form(filled) {
+      var is_done = field("crop", "Crop", edit filled.crop)
+      family_field(edit filled.family)
+      if field("across", "Spacing across, cm", edit filled.across) { is_done = true }
+      if field("down", "Spacing down, cm", edit filled.down, "the same") { is_done = true }
+      if field("first", "First day", edit filled.first) { is_done = true }
+      if field("last", "Last day, or 12w, 80d", edit filled.last) { is_done = true }
+      ui.separator()
+      form_summary(filled)
+      if ui.is_pressed(:down) { move_focus(1) }
+      if ui.is_pressed(:up) { move_focus(-1) }
+      if is_done or ui.is_pressed(:enter) { app.accept_form(filled) }
+    }
+  })
+}
+
+// Returns true at Enter.
+fn field(name: Str, title: Str, edit value: Text, placeholder: Str = "") -> Bool {
+  var is_done = false
+  ui.row(() => {
+    field_title(name, title)
+    is_done = ui.text_input(name, edit value, placeholder: placeholder)
+  })
+
+  is_done
+}
+
+fn field_title(name: Str, title: Str) {
+  style = if ui.has_focus(name) { ui.theme().focus } else { Style {} }
+  ui.label(title, style: style, width: :fixed(23))
+}
+
+fn family_field(edit family: Family) {
+  ui.row(() => {
+    field_title("family", "Family")
+    ui.control("family", has_focus => {
+      ui.label("← {family.title} →", style: Style { reverse: has_focus })
+      if ui.is_pressed(:right) { family = Family.all[(Int(family) + 1) % Family.all.size] }
+      if ui.is_pressed(:left) {
+        family = Family.all[(Int(family) - 1).floor_mod(Family.all.size)]
+      }
+    })
+  })
+}
+
+fn move_focus(by: Int) {
+  at = patch_fields.find_where(name => ui.has_focus(name)) else return
+  ui.focus(patch_fields[(at + by).floor_mod(patch_fields.size)])
+}
+
+fn form_summary(filled: Form) {
+  patch = filled.patch() catch mistake {
+    return ui.label(mistake.message, style: Style { color: :yellow })
+  }
+
+  ui.label("{patch.stay.label()}, {patch.stay.days().with_noun("day", "days")}")
 }

@@ -7,6 +7,8 @@ import ./helpers { day }
 import ./view
 
 pub const escape = "\x1b[27u"
+pub const down = "\x1b[B"
+pub const left = "\x1b[D"
 pub const erase = "\x15"
 
 pub data Driver { app: App, session: ui.Session }

@@ -34,6 +34,7 @@ fn steer(edit app: App, direction: Direction, with_shift: Bool) {
 fn press_empty_handed(edit app: App, key: Key) -> Bool {
   match key {
     :enter => app.pick_up()
+    :char('p') => app.start_patch()
     :char('y') => app.pick_up_copy()
     :char('c') => app.clear_patch()
     :char('x') | :delete => app.delete_patch()
@@ -72,6 +73,7 @@ fn press_anywhere(edit app: App, key: Key) -> Bool {
     :char('<') | :page_up => app.turn_calendar(:months(-12))
     :char('n') => app.go_to_change(is_later: true)
     :char('N') => app.go_to_change(is_later: false)
+    :char('e') => app.edit_patch()
     :char('g') => app.dialog = :go_to("")
     :char('t') => app.go_to(app.today)
     :char('+' | '=') => app.zoom_in()

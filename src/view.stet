@@ -53,8 +53,8 @@ fn advice(app: App) -> Text {
 
 fn hints(app: App) -> Str {
   match app.hand {
-    :patch(_) => "arrows move  Shift-arrows resize  o turn  Enter put down  Esc cancel"
-    :empty => "Enter pick up  b bed  [ ] week  < > year  + - zoom  q quit"
+    :patch(_) => "arrows move  Shift-arrows resize  o turn  e edit  Enter put down  Esc cancel"
+    :empty => "p plant  Enter pick up  b bed  [ ] week  < > year  + - zoom  q quit"
     :bed(_) => "arrows move  Shift-arrows or HJKL resize  + - zoom  Enter put down  Esc cancel"
   }
 }
