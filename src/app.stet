@@ -5,6 +5,7 @@ import time { Date }
 import unicode
 import ./beds { Bed }
 import ./camera { Camera }
+import ./crops { Crop }
 import ./dates { Stay, Step }
 import ./form { Form }
 import ./garden { Garden }
@@ -18,7 +19,7 @@ const scales: [Length; 5] = [5, 10, 20, 50, 100]
 // What the gardener is holding. It isn't part of the garden until she puts it down.
 pub type Hand = empty | bed(Sketch) | patch(Carried)
 
-pub type Dialog = closed | bed_name(Naming) | go_to(Text) | patch_form(Form)
+pub type Dialog = closed | bed_name(Naming) | go_to(Text) | crop_list(Choosing) | patch_form(Form)
 pub data Naming { bed: Bed, typed: Text }
 
 // The answer to the last key.

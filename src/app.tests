@@ -104,7 +104,7 @@ test "clearing ends a patch on this day, and deleting forgets it" {
 
 test "a new patch is typed in, carried and put down" {
   var driver = Driver(garden_with([]))
-  screen = driver.press("lpOca{down}{left}{down}{erase}20\t30{down}{down}{erase}4w")
+  screen = driver.press("lpOca\r{down}{left}{down}{erase}20\t30{down}{down}{erase}4w")
   expect screen.contains("1 May – 28 May 2027, 28 days")
   _ = driver.press("\r\r")
   expect driver.patches() == [
@@ -124,4 +124,16 @@ test "an edit that runs into the follow-on crop is refused, and a shorter one is
   expect driver.press("e{down.repeat(5)}{erase}soon\r").contains("Write the last day as in")
   _ = driver.press("{erase}1w\r\r")
   expect driver.patches() == [Patch { ..peas(), stay: stay("2027-04-01", "2027-04-07") }, lettuce()]
+}
+
+test "lettuce follows peas in the same soil" {
+  var driver = Driver(garden_with([peas()]))
+  _ = driver.press("flett\r\r\r")
+  expect driver.patches() == [peas(), Patch { ..lettuce(), stay: stay("2027-07-01", "2027-09-01") }]
+}
+
+test "a crop is chosen with the arrows, and a new search starts from the top" {
+  var driver = Driver(garden_with([]))
+  _ = driver.press("p{down.repeat(9)}beans{down}\r\r\r")
+  expect driver.patches().map(patch => patch.crop) == ["French beans"]
 }

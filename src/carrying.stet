@@ -21,19 +21,36 @@ pub fn App.pick_up_copy(edit self) {
   @carry(Carried { patch, original: none })
 }
 
+// The choice of a crop for a patch that will start on `first`.
+pub data Choosing {
+  first: Date,
+  area: Area,
+  is_follow_on: Bool,
+  search: Text = "",
+  selected: Size = 0,
+}
+
 pub fn App.start_patch(edit self) {
   (left, top) = (@cursor.left, @cursor.top)
   area = Area.of(left, top, left + 60, top + 60) else @cursor
-  @dialog = :patch_form(Form {
-    crop: "",
-    family: :other,
-    across: "30",
-    down: "",
-    first: "{@day}",
-    last: "12w",
-    area,
-    may_grow: true,
-  })
+  @dialog = :crop_list(Choosing { first: @day, area, is_follow_on: false })
+}
+
+// Starts a patch on the same ground as this one, the day after it's cleared.
+pub fn App.start_follow_on(edit self) {
+  (_, patch) = @chosen_patch() else return
+  first = patch.stay.last.plus_days(1) else {
+    @notice = :problem("That's the end of the calendar.")
+    return
+  }
+
+  @dialog = :crop_list(Choosing { first, area: patch.area, is_follow_on: true })
+}
+
+pub fn App.choose_crop(edit self, choosing: Choosing, crop: Crop) {
+  @dialog = :patch_form(
+    Form.for_crop(crop, choosing.first, choosing.area, may_grow: not choosing.is_follow_on)
+  )
 }
 
 pub fn App.edit_patch(edit self) {

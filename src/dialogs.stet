@@ -2,6 +2,7 @@
 import extra/term_ui as ui
 import extra/tui { Style }
 import ./app { App }
+import ./crops { Crop }
 import ./families { Family }
 import ./form { Form }
 
@@ -12,6 +13,7 @@ pub fn show(edit app: App) {
     :closed => {}
     :bed_name(_) => bed_name(edit app)
     :go_to(_) => go_to(edit app)
+    :crop_list(_) => crop_list(edit app)
     :patch_form(_) => patch_form(edit app)
   }
 }
@@ -50,6 +52,36 @@ fn go_to(edit state: App) {
       }
     },
   )
+}
+
+fn crop_list(edit state: App) {
+  hint = "Type a name · ↑ ↓ choose · Enter accepts · Esc cancels"
+  box(edit state, "What to plant", hint, (edit app) => {
+    garden = app.history.garden
+    if edit app.dialog is :crop_list(choosing) {
+      is_done = ui.text_input("search", edit choosing.search, placeholder: "any crop")
+      if ui.has_changed("search", choosing.search) { choosing.selected = 0 }
+      ui.separator()
+      found = crops.matching(choosing.search, garden.plantings.patches)
+      choosing.selected = ui.list(
+        "crops",
+        found.size,
+        choosing.selected,
+        takes_focus: false,
+        height: :fixed(10),
+        i => crop_row(found[i]),
+      )
+      if is_done { app.choose_crop(choosing, found[choosing.selected]) }
+    }
+  })
+}
+
+fn crop_row(crop: Crop) {
+  ui.row(gap: 1, () => {
+    ui.label(crop.name, width: :fill)
+    ui.label(crop.family.title, width: :fixed(17))
+    ui.label(crop.spacing.label(), width: :fixed(13))
+  })
 }
 
 const patch_fields = ["crop", "family", "across", "down", "first", "last"]

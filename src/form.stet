@@ -1,6 +1,7 @@
 // A patch's details as they're typed, and how they're read.
 import time { Date }
 import unicode
+import ./crops { Crop }
 import ./dates { Stay }
 import ./families { Family }
 import ./ground { Area, Length }
@@ -29,17 +30,22 @@ pub table Mistake | message: Str {
   backwards       | "The last day is before the first."
 }
 
-pub fn Form.of(patch: Patch, original: Size?) -> Form {
+pub fn Form.for_crop(crop: Crop, first: Date, area: Area, may_grow: Bool) -> Form {
   Form {
-    crop: patch.crop,
-    family: patch.family,
-    across: "{patch.spacing.across}",
-    down: if patch.spacing.down == patch.spacing.across { "" } else { "{patch.spacing.down}" },
-    first: "{patch.stay.first}",
-    last: "{patch.stay.last}",
-    area: patch.area,
-    original,
+    crop: crop.name,
+    family: crop.family,
+    across: "{crop.spacing.across}",
+    down: if crop.spacing.down == crop.spacing.across { "" } else { "{crop.spacing.down}" },
+    first: "{first}",
+    last: if crop.days % 7 == 0 { "{crop.days / 7}w" } else { "{crop.days}d" },
+    area,
+    may_grow,
   }
+}
+
+pub fn Form.of(patch: Patch, original: Size?) -> Form {
+  filled = Form.for_crop(crops.as_grown(patch), patch.stay.first, patch.area, may_grow: false)
+  Form { ..filled, last: "{patch.stay.last}", original }
 }
 
 pub fn Form.patch(self) -> Patch {

@@ -35,6 +35,7 @@ fn press_empty_handed(edit app: App, key: Key) -> Bool {
   match key {
     :enter => app.pick_up()
     :char('p') => app.start_patch()
+    :char('f') => app.start_follow_on()
     :char('y') => app.pick_up_copy()
     :char('c') => app.clear_patch()
     :char('x') | :delete => app.delete_patch()

@@ -54,7 +54,7 @@ fn advice(app: App) -> Text {
 fn hints(app: App) -> Str {
   match app.hand {
     :patch(_) => "arrows move  Shift-arrows resize  o turn  e edit  Enter put down  Esc cancel"
-    :empty => "p plant  Enter pick up  b bed  [ ] week  < > year  + - zoom  q quit"
+    :empty => "p plant  f follow on  Enter pick up  b bed  [ ] week  < > year  + - zoom  q quit"
     :bed(_) => "arrows move  Shift-arrows or HJKL resize  + - zoom  Enter put down  Esc cancel"
   }
 }

@@ -1,0 +1,20 @@
+import ./helpers { crop, peas }
+
+fn names(search: Str, patches: [Patch]) -> List<Text> {
+  matching(search, patches).map(crop => crop.name)
+}
+
+test "a crop that she has grown is offered once, as she last entered it" {
+  wide = Patch { ..peas(), crop: "PEAS", spacing: Spacing { across: 8, down: 50 } }
+  expect matching(" peas ", [peas(), wide]) == [as_grown(wide)]
+}
+
+test "an exact name comes first, and a new one last" {
+  chickpeas = crop("Chickpeas", :legume, "2026-05-01", "2026-08-01")
+  expect names("peas", [chickpeas]) == ["Peas", "Chickpeas"]
+  expect names("Pea", [chickpeas]) == ["Chickpeas", "Peas", "Pea"]
+}
+
+test "there's always something to choose" (search: Text) {
+  expect not matching(search, []).is_empty()
+}
