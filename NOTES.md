@@ -26,3 +26,6 @@
   nothing was planted before that year, and stops at a later year that has changed the same bed or
   put another on that ground.
 - The ground reaches 10 km each way from the starting point, and the calendar from year 0 to 9999.
+- A garden can be open in only one window. Undo goes back as far as the start of this run.
+- If a save fails, the screen says so and it's tried again every two seconds. If it still fails at
+  the end, the garden's file is printed on standard output.

@@ -36,6 +36,8 @@ pub data App {
   hand: Hand = :empty,
   dialog: Dialog = :closed,
   notice: Notice = :quiet,
+  // Why the latest changes aren't on the disk.
+  save_problem: Text? = none,
 }
 
 pub fn App.new(garden: Garden, today: Date) -> App {

@@ -1,5 +1,6 @@
 // The beds, as they were drawn in each year. No patch refers to a bed, so nothing here can move
 // one.
+import json { Json }
 import time { Year }
 import ./ground { Area }
 
@@ -13,6 +14,9 @@ type Layout { since: Year, beds: List<Bed> }
 
 pub type Beds { layouts: List<Layout> }
   where every i in 1..layouts.size { layouts[i - 1].since < layouts[i].since }
+
+pub Layout is Json
+pub Beds is Json
 
 // The bed that's already on that ground.
 pub data Overlap { other: Bed }

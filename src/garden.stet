@@ -1,4 +1,5 @@
 // The whole garden, through all of its years.
+import json { Json }
 import time { Year }
 import ./beds { Bed, Beds }
 import ./families { Family, RestYears }
@@ -12,6 +13,8 @@ pub data Garden {
   // The rests that the gardener has chosen in place of the usual ones.
   rests: Map<Family, RestYears> = Map(),
 }
+
+pub Garden is Json { is_saved = true }
 
 // Why a patch can't go where it is.
 pub type Refusal = outside_beds | no_room_for_a_plant | taken(Patch)

@@ -4,6 +4,8 @@ import ./garden { Garden }
 
 pub type History {
   pub readonly garden: Frozen<Garden>,
+  // This goes up whenever `garden` is replaced.
+  pub readonly revision: Int = 0,
   undone: List<Frozen<Garden>> = [],
   earlier: List<Frozen<Garden>> = [],
 }
@@ -17,17 +19,20 @@ pub fn History.change<E>(edit self, apply: fn(edit Garden) fails E) {
   if changed == @garden.value { return }
   @earlier.push(replace(edit @garden, Frozen.of(changed)))
   @undone.clear()
+  @revision += 1
 }
 
 // These return false if there's no version to go to.
 pub fn History.undo(edit self) -> Bool {
   version = @earlier.pop() else return false
   @undone.push(replace(edit @garden, version))
+  @revision += 1
   true
 }
 
 pub fn History.redo(edit self) -> Bool {
   version = @undone.pop() else return false
   @earlier.push(replace(edit @garden, version))
+  @revision += 1
   true
 }

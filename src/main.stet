@@ -1,46 +1,105 @@
-// garden
+// garden [FOLDER]
 //
-// Plans a kitchen garden on the terminal.
+// Plans a kitchen garden on the terminal, and saves it in FOLDER at each change.
 import cli
 import io
 import screen_io { ScreenIo }
 import system
 import terminal
+import time { Date }
 import zone
 import extra/term_ui as ui
 import ./app { App }
 import ./garden { Garden }
+import ./storage
 import ./view
 
-// Plans a kitchen garden through the years.
-data Options is cli.Cli {}
+// Plans a kitchen garden through the years. It's kept in FOLDER, or else in ./my-garden.
+data Options { folder: cli.File? }
+
+Options is cli.Cli { folder as "FOLDER" }
 
 // How long the program has to finish after a signal such as SIGTERM.
 const time_to_stop = 5s
+const retry_interval = 2s
+
+type Failure { message: LogLine }
+
+// The revisions are those of the app's history.
+type State { app: App, saved_revision: Int = 0, tried_revision: Int = 0 }
+
+fn load(folder: Path) -> Garden? {
+  storage.load(folder) catch e { fail Failure { message: "can't read the garden: {e}" } }
+}
+
+fn today() -> Date {
+  local = zone.local(system.time_zone()) catch e { fail Failure { message: "{e}" } }
+  local.to_local(Clock.now()).date
+}
+
+fn State.save_changes(edit self, folder: Path) {
+  revision = @app.history.revision
+  if revision == @saved_revision { return }
+  @tried_revision = revision
+  storage.save(folder, @app.garden())
+  @saved_revision = revision
+  @app.save_problem = none
+}
+
+// Planning goes on after a failure, and the save is tried again.
+fn State.autosave(edit self, folder: Path) {
+  is_retry_due = @app.save_problem is not none and ui.every("retry", retry_interval)
+  if is_retry_due or @app.history.revision != @tried_revision {
+    @save_changes(folder) catch e { @app.save_problem = "{e}" }
+  }
+}
 
 // Takes over the terminal, runs the view until it ends, and then puts the terminal back.
-fn run_on_screen(edit app: App) -> ui.Ending {
-  screen_options = ui.Options { uses_mouse: false, uses_alt: false }
+fn run_on_screen(folder: Path, edit state: State) -> ui.Ending {
+  options = ui.Options { uses_mouse: false, uses_alt: false }
   (ending, received) = terminal.full_screen(time_to_stop, screen => with ScreenIo = screen.io() {
-    ui.run(edit app, screen_options, (edit draft, edit provider) => with ui.View = edit provider {
-      view.show(edit draft)
+    ui.run(edit state, options, (edit draft, edit provider) => with ui.View = edit provider {
+      view.show(edit draft.app)
+      draft.autosave(folder)
     })
-  })
+  }) catch e {
+    fail Failure { message: "can't use the terminal: {e}" }
+  }
 
   // If a signal stopped the program, it exits by that signal once main has returned.
   if received is some(signal) { Signals.exit_with_signal(signal) }
   ending
 }
 
-fn main() -> u8 {
-  _ = cli.read<Options>("garden") catch e { return cli.report(e) }
-  local = zone.local(system.time_zone()) catch e { return io.report(2, "garden: {e}") }
-  var app = App(Garden {}, local.to_local(Clock.now()).date)
-  ending = run_on_screen(edit app) catch e {
-    return io.report(1, "garden: can't use the terminal: {e}")
+fn plan(folder: Path) -> ui.Ending {
+  // A garden that can't be read is never overwritten.
+  claim before storage.save(_, _) { storage.load returned _ }
+
+  io.make_folders(folder) catch e { fail Failure { message: "can't make the folder: {e}" } }
+
+  // Two copies would each save over the other's changes.
+  _lock = io.lock("{folder}/", 0s) catch e {
+    if e.reason is :busy {
+      fail Failure { message: "that garden is open in another window" }
+    }
+
+    fail Failure { message: "can't lock the folder: {e}" }
   }
 
-  // Save the user's work however it ended, but act on what they chose only after a quit.
+  var state = State { app: App(load(folder) else Garden {}, today()) }
+  ending = run_on_screen(folder, edit state)
+  state.save_changes(folder) catch e {
+    Console.print(storage.to_text(state.app.garden()))
+    fail Failure { message: "can't save the garden, so its garden.json is printed above: {e}" }
+  }
+
+  ending
+}
+
+fn main() -> u8 {
+  options = cli.read<Options>("garden") catch e { return cli.report(e) }
+  folder: Path = if options.folder is some(named) { named.path() } else { "my-garden" }
+  ending = plan(folder) catch failure { return io.report(1, "garden: {failure.message}") }
   match ending {
     :quit => 0
     :interrupted => 130  // as a shell reports Ctrl-C

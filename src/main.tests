@@ -37,3 +37,36 @@ test "it says so if there's no terminal" {
   Terminal.attached = false
   expect main() == 1 and Log.lines.any(line => line.contains("can't use the terminal"))
 }
+
+// Draws a bed, and plants peas in it.
+const first_planting = "b\rHome\rppeas\r\r\r"
+
+fn saved_crops() -> List<Text> {
+  saved = storage.load("my-garden") else return []
+  saved.plantings.patches.map(patch => patch.crop)
+}
+
+test "every year is there next time, and an undo is saved too" {
+  run_as_written()
+  Stdin.after(1s, "{first_planting}y>\rq")
+  expect main() == 0 and saved_crops() == ["Peas", "Peas"]
+  Stdin.after(1s, "flettuce\r\r\rx")
+  Stdin.after(2s, "uq")
+  expect main() == 0 and saved_crops() == ["Peas", "Peas", "Lettuce"]
+}
+
+test "a file that isn't a garden is left alone" {
+  Fs.files["my-garden/garden.json"] = copy "shopping list".bytes
+  Stdin.after(1s, "{first_planting}q")
+  expect main() == 1 and Fs.files["my-garden/garden.json"] == "shopping list"
+  expect Log.lines.any(line => line.contains("can't read the garden"))
+}
+
+test "a garden that can't be saved says so, and is printed at the end" {
+  run_as_written()
+  Fs.free_bytes = 0
+  Stdin.after(1s, first_planting)
+  Stdin.after(2s, "q")
+  expect main() == 1
+  expect Stdout.out.contains("Not saved") and Stdout.out.contains(`"crop": "Peas"`)
+}

@@ -1,11 +1,16 @@
 // Every patch of every year. Only this module can change the list, so its rule holds everywhere.
+import json { Json }
 import time { Date }
 import ./patch { Patch, holds }
 
 pub type Plantings { pub readonly patches: List<Patch> }
+  // allow(slow-guard): the file is one gardener's own, and it's read once, at the start.
   claim every i in 0..@patches.size {
     every j in 0..i { not @patches[i].clashes_with(@patches[j]) }
   }
+
+// Reading tests the claim, so a file that was edited by hand can't break it either.
+pub Plantings is Json
 
 // The patch that's already on that ground.
 pub data Taken { holder: Patch }

@@ -27,6 +27,10 @@ pub fn show(edit app: App) {
   })
 
   ui.column(padding: (1, 0), () => {
+    if app.save_problem is some(problem) {
+      ui.label("Not saved: {problem}", style: Style { color: :red, bold: true })
+    }
+
     notice(app)
     ui.label(hints(app), style: Style { dim: true })
   })

@@ -1,0 +1,61 @@
+// These tests run copies of the real main on a simulated machine.
+import extra/tui
+import server/scenarios { HostProcess, becomes_true, read_file, start_command }
+import ./main
+
+fn screen(app: HostProcess) -> Text {
+  var pane = tui.Pane.new(80, 24, 0)
+  _ = pane.push(app.terminal_output().bytes)
+  pane.frame(0).text()
+}
+
+// Types the keys, and waits for the screen to show the text.
+fn press(app: HostProcess, keys: Str, expected: Str) {
+  app.type_text(keys)
+  expect becomes_true(5s, () => screen(app).contains(expected))
+}
+
+fn open_garden() -> HostProcess {
+  app = start_command("plot", has_terminal: true)
+  press(app, "", "Kitchen Garden")
+  app
+}
+
+test "what the screen has confirmed outlasts a kill or a power cut" with scenarios {
+  scenarios.run(main.main, autostart: false, () => {
+    first = open_garden()
+    press(first, "b\rHome\rppeas\r\r\r", "Peas: 12 plants.")
+    if each(true, false) { first.signal(:kill) } else { scenarios.power_loss() }
+    _ = first.wait_for_exit(1s)
+    second = open_garden()
+    press(second, "", "12 plants")
+    second.type_text("q")
+    expect second.wait_for_exit(1s) == 0
+  })
+}
+
+test "a second copy can't open the same garden" with scenarios {
+  scenarios.run(main.main, autostart: false, () => {
+    first = open_garden()
+    second = start_command("plot", has_terminal: true)
+    second.type_text("b\rOther\r")
+    press(first, "b\rHome\r", "Home")
+    expect second.wait_for_exit(1s) == 1
+    first.type_text("q")
+    expect first.wait_for_exit(1s) == 0
+    expect read_file("plot/garden.json") is some(text) and text.contains("Home")
+  })
+}
+
+test "a save that failed is tried again" with scenarios {
+  scenarios.run(main.main, autostart: false, () => {
+    app = open_garden()
+    scenarios.set_disk_fault(:full)
+    press(app, "b\rHome\r", "Not saved")
+    scenarios.set_disk_fault(:ok)
+    expect becomes_true(5s, () => not screen(app).contains("Not saved"))
+    expect read_file("plot/garden.json") is some(text) and text.contains("Home")
+    app.type_text("q")
+    expect app.wait_for_exit(1s) == 0
+  })
+}
