@@ -7,6 +7,7 @@ import ./beds { Bed }
 import ./camera { Camera }
 import ./crops { Crop }
 import ./dates { Stay, Step }
+import ./families { Family, RestYears }
 import ./form { Form }
 import ./garden { Garden }
 import ./ground { Area, Direction, Length, Position }
@@ -19,7 +20,14 @@ const scales: [Length; 5] = [5, 10, 20, 50, 100]
 // What the gardener is holding. It isn't part of the garden until she puts it down.
 pub type Hand = empty | bed(Sketch) | patch(Carried)
 
-pub type Dialog = closed | bed_name(Naming) | go_to(Text) | crop_list(Choosing) | patch_form(Form)
+pub type Dialog =
+  | closed
+  | bed_name(Naming)
+  | go_to(Text)
+  | crop_list(Choosing)
+  | patch_form(Form)
+  | rests(selected: Size)
+
 pub data Naming { bed: Bed, typed: Text }
 
 // The answer to the last key.
@@ -33,6 +41,8 @@ pub data App {
   // One square of the map, so its width is the map's scale.
   cursor: Area = Area { left: 0, top: 0, right: 20, bottom: 20 },
   camera: Camera = Camera {},
+  // Whether the map shows the family that each spot grew last, in place of the day's patches.
+  shows_soil: Bool = false,
   hand: Hand = :empty,
   dialog: Dialog = :closed,
   notice: Notice = :quiet,
@@ -56,6 +66,11 @@ pub fn App.undo(edit self) {
 
 pub fn App.redo(edit self) {
   @notice = if @history.redo() { :done("Redone.") } else { :problem("Nothing to redo.") }
+}
+
+pub fn App.change_rest(edit self, family: Family, by: Int) {
+  years = RestYears.of(@garden().rest(family) + by) else return
+  @history.change((edit draft) => draft.rests[family] = years)
 }
 
 pub fn App.beds(self) -> List<Bed> { @garden().beds.in_year(@day.year) }

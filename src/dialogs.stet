@@ -5,6 +5,7 @@ import ./app { App }
 import ./crops { Crop }
 import ./families { Family }
 import ./form { Form }
+import ./palette
 
 const muted = Style { dim: true }
 
@@ -15,6 +16,7 @@ pub fn show(edit app: App) {
     :go_to(_) => go_to(edit app)
     :crop_list(_) => crop_list(edit app)
     :patch_form(_) => patch_form(edit app)
+    :rests(selected) => rests(edit app, selected)
   }
 }
 
@@ -52,6 +54,27 @@ fn go_to(edit state: App) {
       }
     },
   )
+}
+
+fn rests(edit state: App, was_selected: Size) {
+  hint = "↑ ↓ family · ← → years · Esc closes"
+  box(edit state, "How long the soil rests from each family", hint, (edit app) => {
+    count = Family.all.size
+    selected = ui.list("families", count, was_selected, height: :fixed(count), i => {
+      rest_row(Family.all[i], app.garden().rest(Family.all[i]))
+    })
+
+    app.dialog = :rests(selected)
+    if ui.is_pressed(:left) { app.change_rest(Family.all[selected], -1) }
+    if ui.is_pressed(:right) { app.change_rest(Family.all[selected], 1) }
+  })
+}
+
+fn rest_row(family: Family, years: Int) {
+  ui.row(gap: 1, () => {
+    ui.label(" {family.title}", style: palette.of_family(family), width: :fixed(20))
+    ui.label(if years == 0 { "no warnings" } else { years.with_noun("year", "years") })
+  })
 }
 
 fn crop_list(edit state: App) {

@@ -43,6 +43,7 @@ fn press_empty_handed(edit app: App, key: Key) -> Bool {
     :char('B') => app.redraw_bed()
     :char('r') => app.ask_bed_name()
     :char('X') => app.remove_bed()
+    :char('v') => app.shows_soil = not app.shows_soil
     :char('u') => app.undo()
     :char('U') => app.redo()
     else => return false
@@ -75,6 +76,7 @@ fn press_anywhere(edit app: App, key: Key) -> Bool {
     :char('n') => app.go_to_change(is_later: true)
     :char('N') => app.go_to_change(is_later: false)
     :char('e') => app.edit_patch()
+    :char('R') => app.dialog = :rests(0)
     :char('g') => app.dialog = :go_to("")
     :char('t') => app.go_to(app.today)
     :char('+' | '=') => app.zoom_in()

@@ -12,7 +12,7 @@ pub fn draw(edit frame: Frame, app: App) {
   draw_beds(edit frame, app)
   match app.hand {
     :empty => {
-      draw_patches(edit frame, app)
+      if app.shows_soil { draw_soil_memory(edit frame, app) } else { draw_patches(edit frame, app) }
       fill(edit frame, squares_of(app, app.cursor), "[]", palette.cursor)
     }
     :bed(sketch) => {
@@ -29,6 +29,26 @@ fn draw_patches(edit frame: Frame, app: App) {
       style = palette.of_family(patch.family)
       draw_plants(edit frame, app, patch, patch.area, ' ', style)
       draw_name(edit frame, app, patch, style)
+    }
+  }
+}
+
+// Later crops are painted over earlier ones, which leaves each spot's latest.
+fn draw_soil_memory(edit frame: Frame, app: App) {
+  planted = app.garden().plantings.patches.filter(patch => patch.stay.first <= app.day)
+  for patch in planted.sorted_by(patch => patch.stay.first) {
+    style = palette.of_family(patch.family)
+    squares = squares_of(app, patch.area)
+    fill(edit frame, squares, "~ ", style)
+    width = (squares.right - squares.left) * 2
+    frame.put(squares.left * 2, squares.top, tui.truncate(patch.family.title, width), style)
+    if squares.bottom - squares.top > 1 {
+      frame.put(
+        squares.left * 2,
+        squares.top + 1,
+        tui.truncate("{patch.stay.last.year}", width),
+        style,
+      )
     }
   }
 }

@@ -1,6 +1,6 @@
 import time { Date }
 import ./dates { Stay }
-import ./driver { Driver, erase, escape }
+import ./driver { Driver, down, erase, escape, left }
 import ./helpers { area, crop, day, garden_with, lettuce, peas }
 
 // Returns the corner of each square that's red, in centimeters.
@@ -52,6 +52,22 @@ test "a patch may go on red ground, and keeps its warning" {
   expect driver.press("l").contains("! Beans grew here until 30")
   expect driver.press("\r").contains("! Beans grew here") and driver.app.hand is :empty
   expect driver.press("g2026-06-01\rllllj").contains("? Peas follows too soon")
+}
+
+test "the ground is no longer red once the family's rest is shortened" {
+  var driver = Driver(garden_with([beans(), peas()]))
+  expect driver.press("\r>R{down.repeat(8)}{left}").contains("Pea family          1 year")
+  _ = driver.press(escape)
+  expect driver.app.hand is :patch(_) and red_ground(driver.app).is_empty()
+}
+
+test "the soil view shows each spot's latest family, whatever order they were entered in" {
+  var driver = Driver(garden_with([lettuce(), peas(), beans()]))
+  _ = driver.press("v>")
+  var frame = Frame.new((60, 16))
+  draw(edit frame, driver.app)
+  expect frame.text().contains("ttuce f") and frame.text().count("Pea") == 1
+  expect not driver.press("<").contains("ttuce f")
 }
 
 // There are few of each thing, so that patches often meet.

@@ -7,6 +7,7 @@ import ./dates
 import ./ground { Area, meters }
 import ./palette
 import ./patch { Patch }
+import ./rotation
 
 const heading = Style { bold: true }
 const muted = Style { dim: true }
@@ -18,6 +19,8 @@ pub fn show(app: App) {
       :bed(sketch) => describe_bed(sketch.bed)
       :patch(carried) => describe(app, carried.patch, carried.original)
     }
+
+    soil_memory(app)
   })
 }
 
@@ -62,6 +65,22 @@ fn describe(app: App, patch: Patch, own_index: Size?) {
       color: :yellow,
     })
   }
+}
+
+fn soil_memory(app: App) {
+  area = app.held_area() else app.cursor
+  grown = rotation.grown_before(app.day, area, app.garden().plantings.patches)
+  latest = grown.first() else return
+  ui.with_size((_, rows) => {
+    ui.label("Last grew: {latest.family.title}", style: heading)
+    for patch in grown.first_items(max(rows - 1, 0)) {
+      ui.row(gap: 1, () => {
+        ui.label(" ", style: palette.of_family(patch.family))
+        ui.label("{dates.short_month(patch.stay.last.month)} {patch.stay.last.year}", style: muted)
+        ui.label(patch.crop, width: :fill)
+      })
+    }
+  })
 }
 
 fn size_of(area: Area) -> Text { "{meters(area.width())} × {meters(area.height())} m" }

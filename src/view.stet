@@ -48,6 +48,8 @@ fn notice(app: App) {
 
 fn advice(app: App) -> Text {
   match app.hand {
+    :empty if app.shows_soil =>
+      "The family that each spot has grown last, as of this day. v goes back."
     :empty => if app.beds().is_empty() { "Press b to draw a bed." } else { " " }
     :bed(_) => "Patches and the soil's history stay where they are, whatever becomes of a bed."
     :patch(carried) => app.garden().refusal(carried.patch, carried.original)?.message()

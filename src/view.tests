@@ -56,3 +56,12 @@ test "a date or a year can be typed" {
   expect driver.press("g2027-02-30\r").contains("That isn't a date or a year.")
   expect driver.press("{escape}g9999-12-31\r.>").contains("31 Dec 9999")
 }
+
+test "the panel lists what a spot has grown, the latest first" {
+  var driver = Driver(garden_with([lettuce(), peas()]))
+  expect not driver.press("").contains("Last grew")
+  screen = driver.press(">")
+  expect screen.contains("Last grew: Lettuce family")
+  expect screen.cut_text("Aug 2027 Lettuce").1 is some(below) and below.contains("Jun 2027 Peas")
+  expect not driver.press("L").contains("Last grew")
+}
