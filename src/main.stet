@@ -1,4 +1,4 @@
-// garden [FOLDER]
+// garden [FOLDER] [--print YEAR]
 //
 // Plans a kitchen garden on the terminal, and saves it in FOLDER at each change.
 import cli
@@ -6,18 +6,22 @@ import io
 import screen_io { ScreenIo }
 import system
 import terminal
-import time { Date }
+import time { Date, Year }
 import zone
 import extra/term_ui as ui
 import ./app { App }
+import ./calendar
 import ./garden { Garden }
 import ./storage
 import ./view
 
 // Plans a kitchen garden through the years. It's kept in FOLDER, or else in ./my-garden.
-data Options { folder: cli.File? }
+data Options {
+  folder: cli.File?,
+  print: Year?,  // print that year's planting calendar, and exit
+}
 
-Options is cli.Cli { folder as "FOLDER" }
+Options is cli.Cli { folder as "FOLDER", print as "--print YEAR" }
 
 // How long the program has to finish after a signal such as SIGTERM.
 const time_to_stop = 5s
@@ -96,9 +100,21 @@ fn plan(folder: Path) -> ui.Ending {
   ending
 }
 
+fn print_calendar(folder: Path, year: Year) {
+  saved = load(folder) else fail Failure { message: "there's no garden in that folder" }
+  io.write_stdout(calendar.text(saved, year)) catch e {
+    fail Failure { message: "can't print the calendar: {e}" }
+  }
+}
+
 fn main() -> u8 {
   options = cli.read<Options>("garden") catch e { return cli.report(e) }
   folder: Path = if options.folder is some(named) { named.path() } else { "my-garden" }
+  if options.print is some(year) {
+    print_calendar(folder, year) catch failure { return io.report(1, "garden: {failure.message}") }
+    return 0
+  }
+
   ending = plan(folder) catch failure { return io.report(1, "garden: {failure.message}") }
   match ending {
     :quit => 0

@@ -4,7 +4,6 @@ import extra/tui { Style }
 import ./app { App }
 import ./beds { Bed }
 import ./dates
-import ./ground { Area, meters }
 import ./palette
 import ./patch { Patch }
 import ./rotation
@@ -37,14 +36,14 @@ fn under_cursor(app: App) {
 fn describe_bed(bed: Bed) {
   ui.row(gap: 1, () => {
     ui.label(bed.name, style: heading, width: :fill)
-    ui.label(size_of(bed.area), style: muted)
+    ui.label(bed.area.size_label(), style: muted)
   })
 }
 
 fn describe(app: App, patch: Patch, own_index: Size?) {
   ui.column(() => {
     ui.label(" {patch.crop}", style: Style { ..palette.of_family(patch.family), bold: true })
-    ui.label("{patch.family.title}, {size_of(patch.area)}")
+    ui.label("{patch.family.title}, {patch.area.size_label()}")
     plants = patch.count().with_noun("plant", "plants")
     ui.label("{plants} ({patch.columns()} × {patch.rows()})", style: heading)
     ui.label("{patch.spacing.label()} apart")
@@ -82,5 +81,3 @@ fn soil_memory(app: App) {
     }
   })
 }
-
-fn size_of(area: Area) -> Text { "{meters(area.width())} × {meters(area.height())} m" }

@@ -1,6 +1,6 @@
 // These tests run copies of the real main on a simulated machine.
 import extra/tui
-import server/scenarios { HostProcess, becomes_true, read_file, start_command }
+import server/scenarios { HostProcess, becomes_true, read_file, run_command, start_command }
 import ./main
 
 fn screen(app: HostProcess) -> Text {
@@ -55,6 +55,19 @@ test "a save that failed is tried again" with scenarios {
     scenarios.set_disk_fault(:ok)
     expect becomes_true(5s, () => not screen(app).contains("Not saved"))
     expect read_file("plot/garden.json") is some(text) and text.contains("Home")
+    app.type_text("q")
+    expect app.wait_for_exit(1s) == 0
+  })
+}
+
+test "a calendar can be printed while the garden is open" with scenarios {
+  scenarios.run(main.main, autostart: false, () => {
+    expect run_command("plot --print 2027").exit_code == 1
+    expect run_command("plot --print 10000").exit_code == 2
+    app = open_garden()
+    press(app, "g2027-04-01\rb\rHome\rppeas\r\r\r", "Peas: 12 plants.")
+    printed = run_command("plot --print 2027")
+    expect printed.exit_code == 0 and printed.stdout.contains("1  Plant Peas: 12 plants (12 × 1)")
     app.type_text("q")
     expect app.wait_for_exit(1s) == 0
   })
