@@ -4,6 +4,7 @@ part bed_drawing, carrying
 import time { Date }
 import unicode
 import ./beds { Bed }
+import ./calendar
 import ./camera { Camera }
 import ./crops { Crop }
 import ./dates { Stay, Step }
@@ -27,6 +28,7 @@ pub type Dialog =
   | crop_list(Choosing)
   | patch_form(Form)
   | rests(selected: Size)
+  | calendar(lines: Frozen<List<Text>>)
 
 pub data Naming { bed: Bed, typed: Text }
 
@@ -48,6 +50,8 @@ pub data App {
   notice: Notice = :quiet,
   // Why the latest changes aren't on the disk.
   save_problem: Text? = none,
+  // The year whose calendar main has yet to write.
+  year_to_print: time.Year? = none,
 }
 
 pub fn App.new(garden: Garden, today: Date) -> App {
@@ -71,6 +75,10 @@ pub fn App.redo(edit self) {
 pub fn App.change_rest(edit self, family: Family, by: Int) {
   years = RestYears.of(@garden().rest(family) + by) else return
   @history.change((edit draft) => draft.rests[family] = years)
+}
+
+pub fn App.open_calendar(edit self) {
+  @dialog = :calendar(Frozen.of(calendar.lines(@garden(), @day.year)))
 }
 
 pub fn App.beds(self) -> List<Bed> { @garden().beds.in_year(@day.year) }

@@ -17,6 +17,7 @@ pub fn show(edit app: App) {
     :crop_list(_) => crop_list(edit app)
     :patch_form(_) => patch_form(edit app)
     :rests(selected) => rests(edit app, selected)
+    :calendar(lines) => calendar(edit app, lines)
   }
 }
 
@@ -54,6 +55,19 @@ fn go_to(edit state: App) {
       }
     },
   )
+}
+
+fn calendar(edit app: App, lines: [Text]) {
+  ui.dialog("calendar", "Calendar", width: :fixed(80), height: :fill, () => {
+    ui.scroll_list(
+      "lines",
+      lines.size,
+      i => ui.text(if lines[i].is_empty() { " " } else { lines[i] }),
+    )
+    ui.label("↑ ↓ scroll · Enter writes it to a file to print · Esc closes", style: muted)
+    if ui.is_pressed(:enter) { (app.dialog, app.year_to_print) = (:closed, app.day.year) }
+    if ui.is_pressed(:escape) { app.dialog = :closed }
+  })
 }
 
 fn rests(edit state: App, was_selected: Size) {

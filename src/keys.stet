@@ -44,6 +44,7 @@ fn press_empty_handed(edit app: App, key: Key) -> Bool {
     :char('r') => app.ask_bed_name()
     :char('X') => app.remove_bed()
     :char('v') => app.shows_soil = not app.shows_soil
+    :char('P') => app.open_calendar()
     :char('u') => app.undo()
     :char('U') => app.redo()
     else => return false

@@ -58,6 +58,16 @@ fn State.autosave(edit self, folder: Path) {
   }
 }
 
+fn write_calendar(folder: Path, edit state: App) {
+  year = state.year_to_print.take() else return
+  path = storage.save_calendar(folder, state.garden(), year) catch e {
+    state.notice = :problem("Can't write the calendar: {e}")
+    return
+  }
+
+  state.notice = :done("Wrote {path.display()}")
+}
+
 // Takes over the terminal, runs the view until it ends, and then puts the terminal back.
 fn run_on_screen(folder: Path, edit state: State) -> ui.Ending {
   options = ui.Options { uses_mouse: false, uses_alt: false }
@@ -65,6 +75,7 @@ fn run_on_screen(folder: Path, edit state: State) -> ui.Ending {
     ui.run(edit state, options, (edit draft, edit provider) => with ui.View = edit provider {
       view.show(edit draft.app)
       draft.autosave(folder)
+      write_calendar(folder, edit draft.app)
     })
   }) catch e {
     fail Failure { message: "can't use the terminal: {e}" }

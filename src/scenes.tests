@@ -72,3 +72,17 @@ test "a calendar can be printed while the garden is open" with scenarios {
     expect app.wait_for_exit(1s) == 0
   })
 }
+
+test "the calendar is shown, and written to a file" with scenarios {
+  scenarios.run(main.main, autostart: false, () => {
+    app = open_garden()
+    press(app, "g2027-04-01\rb\rHome\rppeas\r\r\rP", "Plant Peas: 12 plants")
+    scenarios.set_disk_fault(:full)
+    press(app, "\r", "Can't write the calendar")
+    scenarios.set_disk_fault(:ok)
+    press(app, "P\r", "Wrote plot/calendar-2027.txt")
+    expect read_file("plot/calendar-2027.txt") == run_command("plot --print 2027").stdout
+    app.type_text("q")
+    expect app.wait_for_exit(1s) == 0
+  })
+}
