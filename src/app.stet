@@ -23,6 +23,7 @@ pub type Hand = empty | bed(Sketch) | patch(Carried)
 
 pub type Dialog =
   | closed
+  | help
   | bed_name(Naming)
   | go_to(Text)
   | crop_list(Choosing)

@@ -5,6 +5,7 @@ import ./app { App }
 import ./crops { Crop }
 import ./families { Family }
 import ./form { Form }
+import ./help
 import ./palette
 
 const muted = Style { dim: true }
@@ -12,12 +13,13 @@ const muted = Style { dim: true }
 pub fn show(edit app: App) {
   match app.dialog {
     :closed => {}
+    :help => help.show(edit app)
     :bed_name(_) => bed_name(edit app)
     :go_to(_) => go_to(edit app)
     :crop_list(_) => crop_list(edit app)
     :patch_form(_) => patch_form(edit app)
     :rests(selected) => rests(edit app, selected)
-    :calendar(lines) => calendar(edit app, lines)
+    :calendar(lines) => calendar(edit app, copy lines)
   }
 }
 
@@ -57,7 +59,8 @@ fn go_to(edit state: App) {
   )
 }
 
-fn calendar(edit app: App, lines: [Text]) {
+fn calendar(edit app: App, page: Frozen<List<Text>>) {
+  lines = page.value
   ui.dialog("calendar", "Calendar", width: :fixed(80), height: :fill, () => {
     ui.scroll_list(
       "lines",

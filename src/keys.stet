@@ -82,6 +82,7 @@ fn press_anywhere(edit app: App, key: Key) -> Bool {
     :char('t') => app.go_to(app.today)
     :char('+' | '=') => app.zoom_in()
     :char('-') => app.zoom_out()
+    :char('?') => app.dialog = :help
     :char('q') => ui.quit()
     else => return false
   }

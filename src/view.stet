@@ -6,6 +6,7 @@ import ./app { App }
 import ./dates
 import ./dialogs
 import ./ground { meters }
+import ./help
 import ./keys
 import ./map
 import ./panel
@@ -32,7 +33,7 @@ pub fn show(edit app: App) {
     }
 
     notice(app)
-    ui.label(hints(app), style: Style { dim: true })
+    ui.label(help.hints(app), style: Style { dim: true })
   })
 
   dialogs.show(edit app)
@@ -54,14 +55,6 @@ fn advice(app: App) -> Text {
     :bed(_) => "Patches and the soil's history stay where they are, whatever becomes of a bed."
     :patch(carried) => app.garden().refusal(carried.patch, carried.original)?.message()
       else "Red ground grew relatives too recently. Calendar keys move its dates."
-  }
-}
-
-fn hints(app: App) -> Str {
-  match app.hand {
-    :patch(_) => "arrows move  Shift-arrows resize  o turn  e edit  Enter put down  Esc cancel"
-    :empty => "p plant  f follow on  Enter pick up  b bed  [ ] week  < > year  + - zoom  q quit"
-    :bed(_) => "arrows move  Shift-arrows or HJKL resize  + - zoom  Enter put down  Esc cancel"
   }
 }
 

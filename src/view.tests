@@ -65,3 +65,10 @@ test "the panel lists what a spot has grown, the latest first" {
   expect screen.cut_text("Aug 2027 Lettuce").1 is some(below) and below.contains("Jun 2027 Peas")
   expect not driver.press("L").contains("Last grew")
 }
+
+test "the list of keys fits on a small terminal, and takes the keys while it's open" {
+  var driver = Driver()
+  screen = driver.press("?b")
+  expect screen.contains("undo, redo") and not screen.contains("…") and driver.app.hand is :empty
+  expect not driver.press(escape).contains("undo, redo")
+}
