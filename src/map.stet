@@ -33,24 +33,46 @@ fn draw_patches(edit frame: Frame, app: App) {
   }
 }
 
-// Later crops are painted over earlier ones, which leaves each spot's latest.
+// What's left showing of each patch is labeled with its family, and below that its year.
 fn draw_soil_memory(edit frame: Frame, app: App) {
-  planted = app.garden().plantings.patches.filter(patch => patch.stay.first <= app.day)
-  for patch in planted.sorted_by(patch => patch.stay.first) {
-    style = palette.of_family(patch.family)
-    squares = squares_of(app, patch.area)
-    fill(edit frame, squares, "~ ", style)
-    width = (squares.right - squares.left) * 2
-    frame.put(squares.left * 2, squares.top, tui.truncate(patch.family.title, width), style)
-    if squares.bottom - squares.top > 1 {
-      frame.put(
-        squares.left * 2,
-        squares.top + 1,
-        tui.truncate("{patch.stay.last.year}", width),
-        style,
-      )
+  patches = app.garden().plantings.patches
+  var lines_labeled = List.filled(patches.size, 0)
+  for row, owners in latest_in_each_square(app, frame.columns.ceil_div(2), frame.rows) {
+    var column = 0
+    for run in owners.chunks_by(owner => owner) {
+      if run[0] is some(index) {
+        patch = patches[index]
+        style = palette.of_family(patch.family)
+        frame.put(column, row, "~ ".repeat(run.size), style)
+        labels = ["{patch.family.title} ", "{patch.stay.last.year} "]
+        if run.size >= 2 and labels.get(lines_labeled[index]) is some(label) {
+          frame.put(column, row, label.first_bytes(run.size * 2), style)
+          lines_labeled[index] += 1
+        }
+      }
+
+      column += run.size * 2
     }
   }
+}
+
+// Returns rows of squares, each with the index of the last patch to be planted there so far.
+fn latest_in_each_square(app: App, columns: Size, rows: Size) -> List<List<Size?>> {
+  patches = app.garden().plantings.patches
+  var latest = List.filled(rows, List<Size?>.filled(columns, none))
+  for index, patch in patches {
+    if patch.stay.first > app.day { continue }
+    squares = squares_of(app, patch.area)
+    for row in max(squares.top, 0)..min(squares.bottom, rows) {
+      for column in max(squares.left, 0)..min(squares.right, columns) {
+        edit owner = latest[row][column]
+        if owner is some(other) and patches[other].stay.first > patch.stay.first { continue }
+        owner = index
+      }
+    }
+  }
+
+  latest
 }
 
 fn draw_carrying(edit frame: Frame, app: App, carried: Carried) {
@@ -76,7 +98,10 @@ fn draw_carrying(edit frame: Frame, app: App, carried: Carried) {
   is_blocked = app.garden().refusal(patch, carried.original) is not none
   held = if is_blocked { palette.blocked } else { palette.held }
   draw_plants(edit frame, app, patch, patch.area, ' ', held)
-  draw_name(edit frame, app, patch, held)
+  if not warnings.any(warning => warning.0.overlaps(patch.area)) {
+    draw_name(edit frame, app, patch, held)
+  }
+
   for (area, mark, style) in warnings {
     if patch.area.shared_with(area) is some(part) {
       draw_plants(edit frame, app, patch, part, mark, palette.under_hand(style))
@@ -157,8 +182,13 @@ fn has_plant(start: Int, length: Int, spacing: ground.Length, count: Size) -> Bo
 
 fn draw_name(edit frame: Frame, app: App, patch: Patch, style: Style) {
   squares = squares_of(app, patch.area)
-  name = tui.truncate(patch.crop, (squares.right - squares.left) * 2)
-  frame.put(squares.left * 2, squares.top, name, Style { ..style, bold: true })
+  cursor = squares_of(app, app.cursor)
+
+  // The cursor rests on this corner once a patch is put down, so the name makes way for it.
+  is_covered = app.hand is :empty and (cursor.left, cursor.top) == (squares.left, squares.top)
+  start = squares.left + if is_covered { 1 } else { 0 }
+  name = tui.truncate(patch.crop, (squares.right - start) * 2)
+  frame.put(start * 2, squares.top, name, Style { ..style, bold: true })
 }
 
 fn fill(edit frame: Frame, squares: Squares, glyphs: Str, style: Style) {

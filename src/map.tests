@@ -70,6 +70,20 @@ test "the soil view shows each spot's latest family, whatever order they were en
   expect not driver.press("<").contains("ttuce f")
 }
 
+test "names aren't cut by the cursor, or in the soil view by a later patch" {
+  narrow = Patch { ..lettuce(), area: area(0, 0, 40, 100) }
+  var driver = Driver(garden_with([peas(), narrow]))
+  expect driver.press("").contains("[]Peas")
+  expect driver.press("v>").contains("[]ttPea fa")
+}
+
+test "a square is red if any part of it is" {
+  off_grid = Patch { ..beans(), area: area(195, 19, 26, 26) }
+  var driver = Driver(garden_with([off_grid, peas()]))
+  _ = driver.press("\r")
+  expect red_ground(driver.app) == [0, 20, 40].flat_map(y => [180, 200, 220].map(x => (x, y)))
+}
+
 // There are few of each thing, so that patches often meet.
 type Small = Int where 0 <= it <= 5
 data Sowing { is_legume: Bool, x: Small, y: Small, size: Small, year: Small, month: Small }
