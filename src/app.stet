@@ -115,7 +115,7 @@ pub fn App.go_to_typed(edit self, typed: Str) {
   }
 
   if day is some(found) {
-    @dialog = :closed
+    (@dialog, @notice) = (:closed, :quiet)
     @go_to(found)
   } else {
     @notice = :problem("That isn't a date or a year.")

@@ -31,7 +31,9 @@ pub fn Garden.refusal(self, patch: Patch, replacing: Size?) -> Refusal? {
   require if replacing is some(index) { index < @plantings.patches.size }
 
   // A patch that a redrawn bed has left behind can still be edited where it stands.
-  is_staying = replacing is some(index) and @plantings.patches[index].area == patch.area
+  is_staying = replacing is some(index)
+    and @plantings.patches[index].area == patch.area
+    and @plantings.patches[index].stay.first.year == patch.stay.first.year
   if not is_staying and @bed_of(patch) is none { return :outside_beds }
   if patch.count() == 0 { return :no_room_for_a_plant }
   :taken(try @plantings.obstacle(patch, replacing))

@@ -53,3 +53,10 @@ test "a patch that's left outside the beds stays, and can still be edited" {
   garden.plant(longer, replacing: 0)
   expect garden.plantings.patches == [longer] and garden.bed_of(longer) is none
 }
+
+test "a patch can't be put off to a year in which its bed is gone" {
+  var garden = garden_with([peas()])
+  garden.change_bed(2028, home_bed(), none)
+  next_year = Patch { ..peas(), stay: stay("2028-04-01", "2028-06-30") }
+  expect garden.plant(next_year, replacing: 0) fails :outside_beds
+}

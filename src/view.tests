@@ -72,3 +72,8 @@ test "the list of keys fits on a small terminal, and takes the keys while it's o
   expect screen.contains("undo, redo") and not screen.contains("…") and driver.app.hand is :empty
   expect not driver.press(escape).contains("undo, redo")
 }
+
+test "the complaint about a date goes once it's corrected" {
+  var driver = Driver()
+  expect not driver.press("g2027-02-3\r\x7f03\r").contains("That isn't")
+}
