@@ -137,3 +137,37 @@ test "a crop is chosen with the arrows, and a new search starts from the top" {
   _ = driver.press("p{down.repeat(9)}beans{down}\r\r\r")
   expect driver.patches().map(patch => patch.crop) == ["French beans"]
 }
+
+// Single keys seldom get anything planted, so some of these are whole errands.
+fn errands() -> List<Text> {
+  keys = "hjkllHJKL+-.,][}\{<>nNt\r\r\rycxoebBXuUvRP?pf".char_list().map(key => "{key}")
+  planting: List<Text> = ["ppeas\r\r\r", "fkale\r\r\r", "y>\r", "\r]]\r"]
+  others: List<Text> = [escape, escape, down, left, "rA\r", "BlL\r", "g9999-12-31\r", "g0\r"]
+  keys + planting + others
+}
+
+test "no keys put two crops on one spot, or let a change to the beds touch a patch" (
+  choices: List<u8>,
+) {
+  var driver = Driver(garden_with([peas(), lettuce()]))
+  all_errands = errands()
+  for choice in choices.first_items(60) {
+    before = copy driver.app.garden()
+    errand = all_errands[choice % all_errands.size]
+    _ = driver.press(errand)
+    patches = driver.patches()
+    for index, one in patches {
+      for other in patches[..index] {
+        expect max(one.stay.first, other.stay.first) > min(one.stay.last, other.stay.last)
+          or one.area.shared_with(other.area) is none
+      }
+    }
+
+    if errand.size == 1 and driver.app.garden().beds != before.beds {
+      expect patches == before.plantings.patches
+    }
+  }
+
+  while driver.app.history.undo() {}
+  expect driver.app.garden() == garden_with([peas(), lettuce()])
+}
