@@ -27,6 +27,17 @@ Options is cli.Cli { folder as "FOLDER", print as "--print YEAR" }
 const time_to_stop = 5s
 const retry_interval = 2s
 
+// A garden that can't be read is never overwritten.
+claim before storage.save(_, _) { storage.load returned _ }
+
+claim never uses files except [
+  files.read,
+  io.make_folders,
+  io.lock,
+  storage.save,
+  storage.save_calendar,
+]
+
 type Failure { message: LogLine }
 
 // The revisions are those of the app's history.
@@ -87,9 +98,6 @@ fn run_on_screen(folder: Path, edit state: State) -> ui.Ending {
 }
 
 fn plan(folder: Path) -> ui.Ending {
-  // A garden that can't be read is never overwritten.
-  claim before storage.save(_, _) { storage.load returned _ }
-
   io.make_folders(folder) catch e { fail Failure { message: "can't make the folder: {e}" } }
 
   // Two copies would each save over the other's changes.
