@@ -29,3 +29,10 @@
 - A garden can be open in only one window. Undo goes back as far as the start of this run.
 - If a save fails, the screen says so and it's tried again every two seconds. If it still fails at
   the end, the garden's file is printed on standard output.
+- While a patch is carried, the calendar is on its first day, and turning it moves the patch's dates.
+  Quitting then leaves the garden as it was before the patch was picked up.
+- Deleting a patch erases it from the soil's history. Clearing one only ends it early.
+- The calendar's totals count the plants that go in during its year, and not those that are already
+  in the ground. Names that differ only in case are one crop.
+- A crop of the family "Other" gets no warnings, unless that family is given a rest.
+- When zoomed out, a square of the map is red if any part of it is.
