@@ -1,5 +1,5 @@
 // These tests type keys, as the gardener would.
-import ./driver { Driver, down, erase, escape, left }
+import ./driver { Driver, down, erase, escape, left, right }
 import ./helpers { area, garden_with, home_bed, lettuce, peas, stay }
 
 test "a bed is drawn, sized and named" {
@@ -136,6 +136,19 @@ test "a crop is chosen with the arrows, and a new search starts from the top" {
   var driver = Driver(garden_with([]))
   _ = driver.press("p{down.repeat(9)}beans{down}\r\r\r")
   expect driver.patches().map(patch => patch.crop) == ["French beans"]
+}
+
+test "a rest is changed for the chosen family alone, and stops at none" {
+  var driver = Driver()
+  expect driver.press("R{down.repeat(8)}{right}{right}").contains("Pea family          4 years")
+  _ = driver.press("{down}{left}{left}")
+  for family in Family.all {
+    expect driver.app.garden().rest(family) == match family {
+      :legume => 4
+      :mint => 0
+      else => family.usual_rest
+    }
+  }
 }
 
 // Single keys seldom get anything planted, so some of these are whole errands.

@@ -9,6 +9,7 @@ import ./view
 pub const escape = "\x1b[27u"
 pub const down = "\x1b[B"
 pub const left = "\x1b[D"
+pub const right = "\x1b[C"
 pub const erase = "\x15"
 
 pub data Driver { app: App, session: ui.Session }

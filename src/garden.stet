@@ -5,7 +5,7 @@ import ./beds { Bed, Beds }
 import ./families { Family, RestYears }
 import ./patch { Patch }
 import ./plantings { Plantings }
-import ./rotation { Relatives }
+import ./rotation { Relatives, comes_too_soon, is_among }
 
 pub data Garden {
   beds: Beds = Beds(),
@@ -61,9 +61,25 @@ pub fn Garden.change_bed(edit self, year: Year, before: Bed?, after: Bed?) {
   @beds.change(if has_past { year } else { @beds.drawn_since(year) }, before, after)
 }
 
-pub fn Garden.rest(self, family: Family) -> RestYears { @rests.get(family) else family.usual_rest }
+pub fn Garden.rest(self, family: Family) -> RestYears {
+  claim if @rests.has(family) { result == @rests[family] } else { result == family.usual_rest }
+
+  @rests.get(family) else family.usual_rest
+}
 
 pub fn Garden.relatives_of(self, patch: Patch, own_index: Size?) -> Relatives {
+  // Every year's patches are looked at, and judged by the rest of this patch's own family.
+  spec rest = @rest(patch.family)
+  claim every other: Patch {
+    result.recent.has(other)
+      == (is_among(other, @plantings.patches, own_index) and comes_too_soon(other, patch, rest))
+  }
+
+  claim every other: Patch {
+    result.upcoming.has(other)
+      == (is_among(other, @plantings.patches, own_index) and comes_too_soon(patch, other, rest))
+  }
+
   rotation.relatives_of(patch, @rest(patch.family), @plantings.patches, own_index)
 }
 
@@ -75,5 +91,18 @@ pub proof fn beds_never_change_a_warning(
   own_index: Size?,
 ) {
   claim Garden { ..garden, beds: other_beds }.relatives_of(patch, own_index)
+    == garden.relatives_of(patch, own_index)
+}
+
+// Choosing a rest for one family never adds or hides a warning for another.
+pub proof fn other_rests_never_change_a_warning(
+  garden: Garden,
+  other_rests: Map<Family, RestYears>,
+  patch: Patch,
+  own_index: Size?,
+) {
+  require other_rests.get(patch.family) == garden.rests.get(patch.family)
+
+  claim Garden { ..garden, rests: other_rests }.relatives_of(patch, own_index)
     == garden.relatives_of(patch, own_index)
 }

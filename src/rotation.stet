@@ -57,11 +57,11 @@ pub fn relatives_of(
   Relatives { recent, upcoming }
 }
 
-spec fn is_among(patch: Patch, patches: [Patch], except: Size?) -> Bool {
+pub spec fn is_among(patch: Patch, patches: [Patch], except: Size?) -> Bool {
   any i in 0..patches.size { except != some(i) and patches[i] == patch }
 }
 
-spec fn comes_too_soon(earlier: Patch, later: Patch, rest: RestYears) -> Bool {
+pub spec fn comes_too_soon(earlier: Patch, later: Patch, rest: RestYears) -> Bool {
   earlier.family == later.family and is_resting(earlier.stay.last, rest, later.stay.first)
 }
 

@@ -47,6 +47,13 @@ test "the gardener's own rest is used" {
   expect warning(garden, kale("2027-05-01")) is none
 }
 
+test "another family's rest makes no difference" {
+  var garden = garden_with([cabbage()])
+  garden.rests[:legume] = each(0, 99)
+  expect warning(garden, kale("2028-10-10")) == cabbage()
+  expect warning(garden, kale("2028-10-11")) is none
+}
+
 test "a relative that's planned for later is told apart, and a patch isn't its own relative" {
   garden = garden_with([cabbage()])
   radish = crop("Radish", :brassica, "2024-04-01", "2024-05-01")
