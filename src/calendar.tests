@@ -58,6 +58,19 @@ test "each year names the beds that it had" {
   expect text(garden, 2028).contains("Outside the beds: 1 × 1 m at 0, 0 m")
 }
 
+test "a warning names the latest relative on that soil, by the gardener's own rest" {
+  var garden = garden_with([
+    crop("Vetch", :legume, "2025-07-01", "2025-08-31"),
+    crop("Clover", :legume, "2026-01-01", "2026-02-28"),
+    crop("Lupins", :legume, "2026-07-01", "2026-10-31", area(200, 0, 100, 100)),
+    peas(),
+  ])
+
+  expect text(garden, 2027).contains("! Too soon after Clover, here until 28 Feb 2026")
+  garden.rests[:legume] = 1
+  expect not text(garden, 2027).contains("Too soon")
+}
+
 test "a name can't send commands to a terminal or a printer" {
   garden = garden_with([Patch { ..peas(), crop: "\x1b[2JPeas" }])
   expect not text(garden, 2027).contains("\x1b")

@@ -25,6 +25,17 @@ pub fn Area.height(self) -> Length { @bottom - @top }
 pub fn Area.size_label(self) -> Text { "{meters(@width())} × {meters(@height())} m" }
 
 pub fn Area.overlaps(self, other: Area) -> Bool {
+  // Other claims rest on this: two areas overlap exactly when some spot is in both.
+  claim every x: Int {
+    every y: Int {
+      if has_spot(self, x, y) and has_spot(other, x, y) { result }
+    }
+  }
+
+  spec left = max(@left, other.left)
+  spec top = max(@top, other.top)
+  claim if result { has_spot(self, left, top) and has_spot(other, left, top) }
+
   @left < other.right and other.left < @right and @top < other.bottom and other.top < @bottom
 }
 

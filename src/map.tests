@@ -54,6 +54,22 @@ test "a patch may go on red ground, and keeps its warning" {
   expect driver.press("g2026-06-01\rllllj").contains("? Peas follows too soon")
 }
 
+test "the panel names the latest relative before a patch, and the first one after it" {
+  patches: List<Patch> = [
+    crop("Vetch", :legume, "2025-07-01", "2025-08-31"),
+    crop("Clover", :legume, "2026-07-01", "2026-08-31"),
+    crop("Lupins", :legume, "2026-07-01", "2026-10-31", area(200, 0, 100, 100)),
+    peas(),
+    crop("Soy", :legume, "2027-08-01", "2027-09-30", area(200, 0, 100, 100)),
+    crop("Lentils", :legume, "2028-04-01", "2028-06-30"),
+    crop("Beans", :legume, "2029-04-01", "2029-06-30"),
+  ]
+  var driver = Driver(garden_with(if each(false, true) { patches.reversed() } else { patches }))
+  screen = driver.press(each("", "\r"))
+  expect screen.contains("! Clover grew here until 31") and screen.contains("rests 2")
+  expect screen.contains("? Lentils follows too soon,") and screen.contains("1 Apr 2028")
+}
+
 test "the ground is no longer red once the family's rest is shortened" {
   var driver = Driver(garden_with([beans(), peas()]))
   expect driver.press("\r>R{down.repeat(8)}{left}").contains("Pea family          1 year")

@@ -68,12 +68,27 @@ pub spec fn comes_too_soon(earlier: Patch, later: Patch, rest: RestYears) -> Boo
 // Returns the relative that the area's soil has to wait longest for.
 pub fn Relatives.recent_under(self, area: Area) -> Patch? {
   claim (result is none) == every other in @recent { not other.area.overlaps(area) }
+  claim if result is some(named) { @recent.has(named) and named.area.overlaps(area) }
+
+  // She's never given an earlier date than the one that she has to count from.
+  claim if result is some(named) {
+    every other in @recent {
+      if other.area.overlaps(area) { other.stay.last <= named.stay.last }
+    }
+  }
 
   @recent.filter(other => other.area.overlaps(area)).max_by(other => other.stay.last)
 }
 
+// Returns the relative that needs the area's soil soonest.
 pub fn Relatives.upcoming_under(self, area: Area) -> Patch? {
   claim (result is none) == every other in @upcoming { not other.area.overlaps(area) }
+  claim if result is some(named) { @upcoming.has(named) and named.area.overlaps(area) }
+  claim if result is some(named) {
+    every other in @upcoming {
+      if other.area.overlaps(area) { named.stay.first <= other.stay.first }
+    }
+  }
 
   @upcoming.filter(other => other.area.overlaps(area)).min_by(other => other.stay.first)
 }
