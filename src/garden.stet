@@ -4,7 +4,7 @@ import time { Year }
 import ./beds { Bed, Beds }
 import ./families { Family, RestYears }
 import ./patch { Patch }
-import ./plantings { Plantings }
+import ./plantings { Plantings, is_free, is_in_the_way }
 import ./rotation { Relatives, comes_too_soon, is_among }
 
 pub data Garden {
@@ -30,6 +30,16 @@ pub fn Refusal.message(self) -> Text {
 pub fn Garden.refusal(self, patch: Patch, replacing: Size?) -> Refusal? {
   require if replacing is some(index) { index < @plantings.patches.size }
 
+  claim (result is none) == may_plant(self, patch, replacing)
+
+  // The reason that she's given is true, so free ground is never called taken.
+  claim match result {
+    none => true
+    some(:outside_beds) => not is_placed(self, patch, replacing)
+    some(:no_room_for_a_plant) => not has_room(patch)
+    some(:taken(holder)) => is_in_the_way(holder, @plantings.patches, patch, replacing)
+  }
+
   // A patch that a redrawn bed has left behind can still be edited where it stands.
   is_staying = replacing is some(index)
     and @plantings.patches[index].area == patch.area
@@ -39,9 +49,42 @@ pub fn Garden.refusal(self, patch: Patch, replacing: Size?) -> Refusal? {
   :taken(try @plantings.obstacle(patch, replacing))
 }
 
+pub spec fn may_plant(garden: Garden, patch: Patch, replacing: Size?) -> Bool {
+  is_placed(garden, patch, replacing)
+    and has_room(patch)
+    and is_free(garden.plantings.patches, patch, replacing)
+}
+
+// Whether the patch is inside a bed of its first year, or else has kept its ground and that year.
+spec fn is_placed(garden: Garden, patch: Patch, replacing: Size?) -> Bool {
+  year = patch.stay.first.year
+  garden.beds.in_year(year).any(bed => bed.area.contains(patch.area))
+    or (replacing is some(index)
+      and garden.plantings.patches.get(index) is some(was)
+      and was.area == patch.area
+      and was.stay.first.year == year)
+}
+
+spec fn has_room(patch: Patch) -> Bool {
+  patch.area.left + patch.spacing.across <= patch.area.right
+    and patch.area.top + patch.spacing.down <= patch.area.bottom
+}
+
 // Adds the patch, or puts it in place of the one at `replacing`.
 pub fn Garden.plant(edit self, patch: Patch, replacing: Size? = none) {
   require if replacing is some(index) { index < @plantings.patches.size }
+
+  spec had = old @plantings.patches
+  claim succeeds == may_plant(old self, patch, replacing)
+  claim if fails Refusal(reason) { (old self).refusal(patch, replacing) == reason }
+
+  // Nothing changes but this one patch.
+  claim identical(self, Garden { ..old self, plantings: @plantings })
+  claim if fails { @plantings.patches == had }
+  claim if succeeds and replacing is none { @plantings.patches == had + [patch] }
+  claim if succeeds and replacing is some(index) {
+    @plantings.patches == had[..index] + [patch] + had[index + 1..]
+  }
 
   if @refusal(patch, replacing) is some(reason) { fail reason }
   @plantings.put(patch, replacing) catch taken { fail Refusal.taken(taken.holder) }

@@ -49,6 +49,10 @@ pub fn Area.shared_with(self, other: Area) -> Area? {
 }
 
 pub fn Area.contains(self, inner: Area) -> Bool {
+  // A rectangle that has two opposite corners of another has all of it.
+  claim result
+    == (has_spot(self, inner.left, inner.top) and has_spot(self, inner.right - 1, inner.bottom - 1))
+
   @left <= inner.left and inner.right <= @right and @top <= inner.top and inner.bottom <= @bottom
 }
 

@@ -20,6 +20,7 @@ pub fn Plantings.new() -> Plantings { Plantings { patches: [] } }
 // Returns a patch that's in the way. A patch that's being replaced isn't in its own way.
 pub fn Plantings.obstacle(self, patch: Patch, replacing: Size?) -> Patch? {
   claim (result is none) == is_free(@patches, patch, replacing)
+  claim if result is some(holder) { is_in_the_way(holder, @patches, patch, replacing) }
 
   for index, other in @patches {
     if replacing != some(index) and patch.clashes_with(other) { return other }
@@ -28,8 +29,13 @@ pub fn Plantings.obstacle(self, patch: Patch, replacing: Size?) -> Patch? {
   none
 }
 
-spec fn is_free(patches: [Patch], patch: Patch, replacing: Size?) -> Bool {
+pub spec fn is_free(patches: [Patch], patch: Patch, replacing: Size?) -> Bool {
   every i in 0..patches.size { replacing == some(i) or not patch.clashes_with(patches[i]) }
+}
+
+pub spec fn is_in_the_way(holder: Patch, patches: [Patch], patch: Patch, replacing: Size?) -> Bool {
+  patch.clashes_with(holder)
+    and any i in 0..patches.size { replacing != some(i) and patches[i] == holder }
 }
 
 // Adds the patch, or puts it in place of the one at `replacing`.
