@@ -1,5 +1,7 @@
 // The beds, as they were drawn in each year. No patch refers to a bed, so nothing here can move
 // one.
+part beds_proofs
+
 import json { Json }
 import time { Year }
 import ./ground { Area }
@@ -24,7 +26,16 @@ pub data Overlap { other: Bed }
 pub fn Beds.new() -> Beds { Beds { layouts: [] } }
 
 pub fn Beds.in_year(self, year: Year) -> List<Bed> {
+  claim result == beds_in(@layouts, year, [])
+
+  proof last_layout_counts(@layouts, year)
   if @layouts.last_where(layout => layout.since <= year) is some(layout) { layout.beds } else { [] }
+}
+
+// The beds of the last layout to have begun by this year, or `otherwise` if none has.
+spec fn beds_in(layouts: [Layout], year: Year, otherwise: [Bed]) -> [Bed] {
+  last = layouts.last() else return otherwise
+  if last.since <= year { last.beds } else { beds_in(layouts[..layouts.size - 1], year, otherwise) }
 }
 
 // Returns the first year of the layout that this year has.
@@ -42,12 +53,66 @@ pub fn Beds.around(self, area: Area, year: Year) -> Bed? {
 pub fn Beds.change(edit self, year: Year, before: Bed?, after: Bed?) {
   require has_or_none(@in_year(year), before)
 
+  // It's refused only if another of this year's beds is on that ground.
+  spec had = (old self).in_year(year)
+  claim fails
+    == (after is some(drawn)
+      and had.any(bed => before != some(bed) and bed.area.overlaps(drawn.area)))
+  claim if fails { self == old self }
+
+  // Earlier years keep their beds.
+  claim every earlier: Year {
+    if earlier < year { @in_year(earlier) == (old self).in_year(earlier) }
+  }
+
+  // This year gets just that change.
+  claim if succeeds {
+    every bed: Bed {
+      @in_year(year).has(bed) == (after == some(bed) or (had.has(bed) and before != some(bed)))
+    }
+  }
+
+  // No other bed comes or goes, in any year.
+  claim every any_year: Year {
+    every bed: Bed {
+      before == some(bed)
+        or after == some(bed)
+        or @in_year(any_year).has(bed) == (old self).in_year(any_year).has(bed)
+    }
+  }
+
   current = @in_year(year)
   if obstacle(current, before, after) is some(other) { fail Overlap { other } }
 
   var layouts = @layouts.filter(layout => layout.since < year), is_spreading = true
   layouts.push(Layout { since: year, beds: replaced(current, before, after) })
-  for later in @layouts.filter(layout => layout.since > year) {
+  laters = @layouts.filter(layout => layout.since > year)
+  prove every y: Year {
+    if y < year { beds_in(layouts, y, []) == beds_in(@layouts, y, []) }
+  } by {
+    only_earlier_count(@layouts, year, y)
+  }
+
+  prove every y: Year {
+    if y >= year { beds_in(@layouts, y, []) == beds_in(laters, y, current) }
+  } by {
+    only_later_count(@layouts, year, y)
+  }
+
+  for at, later in laters {
+    invariant every y: Year {
+      if y < year { beds_in(layouts, y, []) == beds_in(@layouts, y, []) }
+    }
+
+    invariant beds_in(layouts, year, []) == replaced(current, before, after)
+    invariant every y: Year {
+      every bed: Bed {
+        if y >= year and before != some(bed) and after != some(bed) {
+          beds_in(layouts, y, []).has(bed) == beds_in(laters[..at], y, current).has(bed)
+        }
+      }
+    }
+
     is_spreading = is_spreading
       and has_or_none(later.beds, before)
       and obstacle(later.beds, before, after) is none
@@ -67,6 +132,10 @@ pub fn obstacle(beds: [Bed], before: Bed?, after: Bed?) -> Bed? {
 }
 
 fn replaced(beds: [Bed], before: Bed?, after: Bed?) -> List<Bed> {
+  claim every bed: Bed {
+    result.has(bed) == (after == some(bed) or (beds.has(bed) and before != some(bed)))
+  }
+
   var kept = beds.filter(bed => before != some(bed))
   if after is some(bed) { kept.push(bed) }
   kept

@@ -98,6 +98,13 @@ pub fn Garden.change_bed(edit self, year: Year, before: Bed?, after: Bed?) {
   // The soil remembers the same crops in the same places.
   claim identical(self, Garden { ..old self, beds: @beds })
 
+  // Once anything has been planted, the years before a change keep their beds.
+  claim if @plantings.patches.any(patch => patch.stay.first.year < year) {
+    every earlier: Year {
+      if earlier < year { @beds.in_year(earlier) == (old @beds).in_year(earlier) }
+    }
+  }
+
   // With no past to preserve, the change reaches back too, so that the gardener can draw her beds
   // today and then fill in what they grew last year.
   has_past = @plantings.patches.any(patch => patch.stay.first.year < year)

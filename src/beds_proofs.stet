@@ -1,0 +1,34 @@
+// Lemmas about which layout a year has.
+part of beds
+
+proof fn last_layout_counts(layouts: [Layout], year: Year) {
+  claim every i in 0..layouts.size {
+    if layouts[i].since <= year and every j in i + 1..layouts.size { layouts[j].since > year } {
+      beds_in(layouts, year, []) == layouts[i].beds
+    }
+  }
+
+  claim if every layout in layouts { layout.since > year } { beds_in(layouts, year, []) == [] }
+
+  if layouts.size > 0 { last_layout_counts(layouts[..layouts.size - 1], year) }
+}
+
+// A year before `split` takes no notice of the layouts from then on.
+proof fn only_earlier_count(layouts: [Layout], split: Year, year: Year) {
+  require year < split
+
+  claim beds_in(layouts.filter(layout => layout.since < split), year, [])
+    == beds_in(layouts, year, [])
+
+  if layouts.size > 0 { only_earlier_count(layouts[..layouts.size - 1], split, year) }
+}
+
+// A year from `split` on has the beds of `split`, unless a layout has begun since.
+proof fn only_later_count(layouts: [Layout], split: Year, year: Year) {
+  require split <= year, every i in 1..layouts.size { layouts[i - 1].since < layouts[i].since }
+
+  claim beds_in(layouts, year, [])
+    == beds_in(layouts.filter(layout => layout.since > split), year, beds_in(layouts, split, []))
+
+  if layouts.size > 0 { only_later_count(layouts[..layouts.size - 1], split, year) }
+}
