@@ -55,6 +55,14 @@ test "every year is there next time, and an undo is saved too" {
   expect main() == 0 and saved_crops() == ["Peas", "Peas", "Lettuce"]
 }
 
+test "a redo is saved, after its undo has been" {
+  run_as_written()
+  Stdin.after(1s, first_planting)
+  Stdin.after(2s, "u")
+  Stdin.after(3s, "Uq")
+  expect main() == 0 and saved_crops() == ["Peas"]
+}
+
 test "a file that isn't a garden is left alone" {
   Fs.files["my-garden/garden.json"] = copy "shopping list".bytes
   Stdin.after(1s, "{first_planting}q")
