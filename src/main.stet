@@ -53,6 +53,14 @@ fn today() -> Date {
 }
 
 fn State.save_changes(edit self, folder: Path) {
+  // A revision counts as saved only once its garden has been written.
+  claim if succeeds { @saved_revision == @app.history.revision }
+  claim @saved_revision == old @saved_revision or any storage.save(to, written) returned _ {
+    to == folder and identical(written, @app.garden())
+  }
+
+  claim identical(@app.history, old @app.history)
+
   revision = @app.history.revision
   if revision == @saved_revision { return }
   @tried_revision = revision
@@ -98,6 +106,11 @@ fn run_on_screen(folder: Path, edit state: State) -> ui.Ending {
 }
 
 fn plan(folder: Path) -> ui.Ending {
+  // However the screen was left, the last changes are saved, or else it's a failure.
+  claim if succeeds {
+    after run_on_screen(_, _) returned _ { State.save_changes returned _ }
+  }
+
   io.make_folders(folder) catch e { fail Failure { message: "can't make the folder: {e}" } }
 
   // Two copies would each save over the other's changes.

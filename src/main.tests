@@ -2,6 +2,7 @@
 import sockets { FakeSignals }
 import system { FakeDisk, FakeEnv, FakeLog, FakeStdin, FakeStdout }
 import unix { FakeTerminal }
+import ./helpers { garden_with, peas }
 
 with Env = FakeEnv.new(),
   Fs, Disk, FileInfo, FileControl = FakeDisk.new(),
@@ -67,6 +68,17 @@ test "a file that isn't a garden is left alone" {
   Fs.files["my-garden/garden.json"] = copy "shopping list".bytes
   Stdin.after(1s, "{first_planting}q")
   expect main() == 1 and Fs.files["my-garden/garden.json"] == "shopping list"
+  expect Log.lines.any(line => line.contains("can't read the garden"))
+}
+
+test "a garden that's cut short, or that can't be opened, is left alone" {
+  whole = storage.to_text(garden_with([peas()]))
+  is_denied = each(false, true)
+  contents = whole.first_bytes(if is_denied { whole.size } else { each(0, whole.size / 2) })
+  Fs.files["my-garden/garden.json"] = copy contents.bytes
+  if is_denied { Fs.denied = ["my-garden/garden.json"] }
+  Stdin.after(1s, "{first_planting}q")
+  expect main() == 1 and Fs.files["my-garden/garden.json"] == contents
   expect Log.lines.any(line => line.contains("can't read the garden"))
 }
 

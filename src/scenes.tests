@@ -60,6 +60,25 @@ test "a save that failed is tried again" with scenarios {
   })
 }
 
+test "a save that failed is made at the end, however the program is stopped" with scenarios {
+  scenarios.run(main.main, autostart: false, () => {
+    app = open_garden()
+    scenarios.set_disk_fault(:full)
+    press(app, "b\rHome\r", "Not saved")
+    scenarios.set_disk_fault(:ok)
+    expect read_file("plot/garden.json") is none
+    match each(0..4) {
+      0 => app.type_text("q")
+      1 => app.type_text("\x03")
+      2 => app.signal(:term)
+      else => app.signal(:hup)
+    }
+
+    _ = app.wait_for_exit(1s)
+    expect read_file("plot/garden.json") is some(text) and text.contains("Home")
+  })
+}
+
 test "a calendar can be printed while the garden is open" with scenarios {
   scenarios.run(main.main, autostart: false, () => {
     expect run_command("plot --print 2027").exit_code == 1

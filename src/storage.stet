@@ -7,11 +7,23 @@ import ./garden { Garden }
 
 // Returns none if nothing has been saved there yet.
 pub fn load(folder: Path) -> Garden? {
+  // A file that's there but can't be read is never taken for an empty garden.
+  claim if succeeds and result is none { io.read failed io.Error { reason: :missing, .. } }
+  claim if succeeds and result is some(garden) {
+    any json.decode_saved<Garden>(_) returned decoded { identical(decoded, garden) }
+  }
+
   bytes = io.read("{folder}/garden.json") catch io.Error { reason: :missing, .. } { return none }
   json.decode_saved<Garden>(bytes)
 }
 
-pub fn save(folder: Path, garden: Garden) { io.save("{folder}/garden.json", to_text(garden)) }
+pub fn save(folder: Path, garden: Garden) {
+  claim if succeeds {
+    any io.save(_, written, durable) returned _ { durable and written == to_text(garden).bytes }
+  }
+
+  io.save("{folder}/garden.json", to_text(garden))
+}
 
 pub fn to_text(garden: Garden) -> Text { json.pretty(json.encode(garden)) + "\n" }
 
