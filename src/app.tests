@@ -1,5 +1,5 @@
 // These tests type keys, as the gardener would.
-import ./driver { Driver, down, erase, escape, left, right }
+import ./driver { Driver, down, erase, errands, escape, left, right }
 import ./helpers { area, garden_with, home_bed, lettuce, peas, stay }
 
 test "a bed is drawn, sized and named" {
@@ -149,14 +149,6 @@ test "a rest is changed for the chosen family alone, and stops at none" {
       else => family.usual_rest
     }
   }
-}
-
-// Single keys seldom get anything planted, so some of these are whole errands.
-fn errands() -> List<Text> {
-  keys = "hjkllHJKL+-.,][}\{<>nNt\r\r\rycxoebBXuUvRP?pf".char_list().map(key => "{key}")
-  planting: List<Text> = ["ppeas\r\r\r", "fkale\r\r\r", "y>\r", "\r]]\r"]
-  others: List<Text> = [escape, escape, down, left, "rA\r", "BlL\r", "g9999-12-31\r", "g0\r"]
-  keys + planting + others
 }
 
 test "no keys put two crops on one spot, or let a change to the beds touch a patch" (

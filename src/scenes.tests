@@ -1,7 +1,10 @@
 // These tests run copies of the real main on a simulated machine.
 import extra/tui
 import server/scenarios { HostProcess, becomes_true, read_file, run_command, start_command }
+import ./driver { Driver, errands, escape, right }
+import ./helpers { day, garden_with, lettuce, peas }
 import ./main
+import ./storage
 
 fn screen(app: HostProcess) -> Text {
   var pane = tui.Pane.new(80, 24, 0)
@@ -32,6 +35,36 @@ test "what the screen has confirmed outlasts a kill or a power cut" with scenari
     second.type_text("q")
     expect second.wait_for_exit(1s) == 0
   })
+}
+
+// Gives the same keys to the program and to a Driver, and compares the file with the Driver's
+// garden after each errand.
+fn expect_each_saved(typed: [Text]) {
+  var driver = Driver(garden_with([peas(), lettuce()]))
+  driver.app.today = day("2027-03-01")  // That's the simulated machine's date.
+  scenarios.write_file("plot/garden.json", storage.to_text(driver.app.garden()))
+  app = open_garden()
+  press(app, "g2027-05-01\r", "1 May 2027")
+  for errand in typed {
+    _ = driver.press(errand)
+    app.type_text(errand)
+    scenarios.wait(100ms)
+    expect read_file("plot/garden.json") == storage.to_text(driver.app.garden())
+  }
+
+  app.signal(:kill)
+}
+
+test "each kind of change is saved at once, and so are its undo and redo" with scenarios {
+  change = each("\rl\r", "y>\r", "c", "x", "JJb\r\r", "BL\r", "rA\r", "X", "R{right}{escape}")
+  scenarios.run(main.main, autostart: false, () => expect_each_saved([change, "u", "U", "u"]))
+}
+
+test "whatever is typed, the file has the garden that's on the screen" (choices: List<u8>)
+    with scenarios {
+  all_errands = errands()
+  typed = choices.first_items(30).map(choice => all_errands[choice % all_errands.size])
+  scenarios.run(main.main, autostart: false, () => expect_each_saved(typed))
 }
 
 test "a second copy can't open the same garden" with scenarios {
