@@ -35,4 +35,5 @@
 - The calendar's totals count the plants that go in during its year, and not those that are already
   in the ground. Names that differ only in case are one crop.
 - A crop of the family "Other" gets no warnings, unless that family is given a rest.
-- When zoomed out, a square of the map is red if any part of it is.
+- A square of the map is red if any part of it is, even where the carried patch has only the other
+  part. The panel warns only if the patch itself is on that soil.

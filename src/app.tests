@@ -1,6 +1,6 @@
 // These tests type keys, as the gardener would.
 import ./driver { Driver, down, erase, errands, escape, left, right }
-import ./helpers { area, garden_with, home_bed, lettuce, peas, stay }
+import ./helpers { area, garden_with, home_bed, lettuce, peas, share_soil, stay }
 
 test "a bed is drawn, sized and named" {
   var driver = Driver()
@@ -164,7 +164,7 @@ test "no keys put two crops on one spot, or let a change to the beds touch a pat
     for index, one in patches {
       for other in patches[..index] {
         expect max(one.stay.first, other.stay.first) > min(one.stay.last, other.stay.last)
-          or one.area.shared_with(other.area) is none
+          or not share_soil(one.area, other.area)
       }
     }
 

@@ -1,4 +1,4 @@
-import ./helpers { area }
+import ./helpers { area, share_soil }
 
 // There are few years and places, so that changes often meet.
 type Small = Int where 0 <= it <= 4
@@ -11,7 +11,7 @@ fn changed(beds: [Bed], before: Bed?, after: Bed?) -> List<Bed>? {
   var others = copy beds
   if before is some(bed) { others.remove(try others.find(bed)) }
   drawn = after else return others
-  if others.any(bed => bed.area.shared_with(drawn.area) is not none) { return none }
+  if others.any(bed => share_soil(bed.area, drawn.area)) { return none }
   others + [drawn]
 }
 

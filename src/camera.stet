@@ -4,6 +4,8 @@ import ./ground { Area, Length }
 // A block of the map's squares. Like an Area, it ends just before `right` and `bottom`.
 pub data Squares { left: Int, top: Int, right: Int, bottom: Int }
 
+pub fn Squares.is_empty(self) -> Bool { @left >= @right or @top >= @bottom }
+
 // The result may be empty.
 pub fn Squares.shared_with(self, other: Squares) -> Squares {
   Squares {

@@ -39,15 +39,6 @@ pub fn Area.overlaps(self, other: Area) -> Bool {
   @left < other.right and other.left < @right and @top < other.bottom and other.top < @bottom
 }
 
-pub fn Area.shared_with(self, other: Area) -> Area? {
-  Area.of(
-    max(@left, other.left),
-    max(@top, other.top),
-    min(@right, other.right),
-    min(@bottom, other.bottom),
-  )
-}
-
 pub fn Area.contains(self, inner: Area) -> Bool {
   // A rectangle that has two opposite corners of another has all of it.
   claim result

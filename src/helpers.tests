@@ -11,6 +11,11 @@ pub fn area(left: Int, top: Int, width: Int, height: Int) -> Area {
   Area.of(left, top, left + width, top + height) else panic("that isn't an area")
 }
 
+// The tests' own way to tell, which doesn't rely on Area.overlaps.
+pub fn share_soil(a: Area, b: Area) -> Bool {
+  max(a.left, b.left) < min(a.right, b.right) and max(a.top, b.top) < min(a.bottom, b.bottom)
+}
+
 pub fn day(text: Str) -> Date { Date.parse(text) else panic("that isn't a date") }
 
 pub fn stay(first: Str, last: Str) -> Stay { Stay { first: day(first), last: day(last) } }

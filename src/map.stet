@@ -27,7 +27,7 @@ fn draw_patches(edit frame: Frame, app: App) {
   for patch in app.garden().plantings.patches {
     if patch.stay.includes(app.day) {
       style = palette.of_family(patch.family)
-      draw_plants(edit frame, app, patch, patch.area, ' ', style)
+      draw_plants(edit frame, app, patch, squares_of(app, patch.area), ' ', style)
       draw_name(edit frame, app, patch, style)
     }
   }
@@ -80,9 +80,11 @@ fn draw_carrying(edit frame: Frame, app: App, carried: Carried) {
   relatives = app.garden().relatives_of(patch, carried.original)
 
   // Red comes last, so that it's never hidden.
-  warnings = relatives.upcoming.map(other => (other.area, Char('?'), palette.too_soon))
-    + relatives.recent.map(other => (other.area, Char('!'), palette.too_recent))
-  for (area, mark, style) in warnings { fill(edit frame, squares_of(app, area), "{mark} ", style) }
+  amber = relatives.upcoming.map(other => squares_of(app, other.area))
+  red = relatives.recent.map(other => squares_of(app, other.area))
+  warnings = amber.map(squares => (squares, Char('?'), palette.too_soon))
+    + red.map(squares => (squares, Char('!'), palette.too_recent))
+  for (warned, mark, style) in warnings { fill(edit frame, warned, "{mark} ", style) }
 
   // This shows what holds the ground on any of the patch's days, and not just on the first.
   for index, other in app.garden().plantings.patches {
@@ -90,20 +92,23 @@ fn draw_carrying(edit frame: Frame, app: App, carried: Carried) {
     squares = squares_of(app, other.area)
     fill(edit frame, squares, "//", palette.taken)
     draw_name(edit frame, app, other, palette.taken)
-    for (area, _, style) in warnings {
-      fill(edit frame, squares.shared_with(squares_of(app, area)), "//", style)
+    for (warned, _, style) in warnings {
+      fill(edit frame, squares.shared_with(warned), "//", style)
     }
   }
 
   is_blocked = app.garden().refusal(patch, carried.original) is not none
   held = if is_blocked { palette.blocked } else { palette.held }
-  draw_plants(edit frame, app, patch, patch.area, ' ', held)
-  if not warnings.any(warning => warning.0.overlaps(patch.area)) {
+  covered = squares_of(app, patch.area)
+  draw_plants(edit frame, app, patch, covered, ' ', held)
+  if warnings.all(warning => warning.0.shared_with(covered).is_empty()) {
     draw_name(edit frame, app, patch, held)
   }
 
-  for (area, mark, style) in warnings {
-    if patch.area.shared_with(area) is some(part) {
+  // This goes by squares, since the patch covers all of a square that it has only part of.
+  for (warned, mark, style) in warnings {
+    part = covered.shared_with(warned)
+    if not part.is_empty() {
       draw_plants(edit frame, app, patch, part, mark, palette.under_hand(style))
     }
   }
@@ -152,10 +157,16 @@ fn draw_beds(edit frame: Frame, app: App) {
   }
 }
 
-// Draws this part of a patch, with a dot wherever a plant stands. The left and bottom edges are
+// Draws these squares of a patch, with a dot wherever a plant stands. The left and bottom edges are
 // marked, to tell it from a relative next to it.
-fn draw_plants(edit frame: Frame, app: App, patch: Patch, part: Area, filler: Char, style: Style) {
-  squares = squares_of(app, part)
+fn draw_plants(
+  edit frame: Frame,
+  app: App,
+  patch: Patch,
+  squares: Squares,
+  filler: Char,
+  style: Style,
+) {
   scale = app.scale()
   whole = squares_of(app, patch.area)
 

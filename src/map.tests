@@ -1,24 +1,30 @@
 import time { Date }
 import ./dates { Stay }
 import ./driver { Driver, down, erase, escape, left }
-import ./helpers { area, crop, day, garden_with, lettuce, peas }
+import ./helpers { area, crop, day, garden_with, lettuce, peas, share_soil }
 
-// Returns the corner of each square that's red, in centimeters.
+// Returns the corner of each square of a 60 by 16 map, in centimeters, a row at a time.
+fn corners_in_sight(app: App) -> List<(Int, Int)> {
+  scale = app.cursor.width()
+  left_edge = app.camera.left - app.camera.left.floor_mod(scale)
+  top_edge = app.camera.top - app.camera.top.floor_mod(scale)
+  List.filled_by(30 * 16, at => (left_edge + at % 30 * scale, top_edge + at / 30 * scale))
+}
+
+// Returns the corner of each square that's red.
 fn red_ground(app: App) -> List<(Int, Int)> {
-  var frame = Frame.new((60, 16)), corners = List<(Int, Int)>()
+  var frame = Frame.new((60, 16)), is_red = List<Bool>(), corners = List<(Int, Int)>()
   draw(edit frame, app)
   reds = [palette.too_recent.background, palette.under_hand(palette.too_recent).background]
-  for row, runs in frame.runs() {
-    var column = 0
+  for runs in frame.runs() {
     for run in runs {
-      for _ in run.text.chars {
-        if column % 2 == 0 and reds.has(run.style.background) {
-          corners.push((app.camera.left + column / 2 * 20, app.camera.top + row * 20))
-        }
-
-        column += 1
-      }
+      is_red.grow_by(run.text.char_count(), reds.has(run.style.background))
     }
+  }
+
+  for at, corner in corners_in_sight(app) {
+    expect is_red[at * 2] == is_red[at * 2 + 1]
+    if is_red[at * 2] { corners.push(corner) }
   }
 
   corners
@@ -100,47 +106,77 @@ test "a square is red if any part of it is" {
   expect red_ground(driver.app) == [0, 20, 40].flat_map(y => [180, 200, 220].map(x => (x, y)))
 }
 
+test "a carried patch doesn't hide the red in a square that it only shares" {
+  next_door = Patch { ..beans(), area: area(50, 0, 50, 50) }
+  var driver = Driver(garden_with([next_door, Patch { ..peas(), area: area(0, 0, 50, 50) }]))
+  expect not driver.press("\r--").contains("Beans grew here")
+  expect red_ground(driver.app) == [(0, 0)]
+}
+
+test "zooming leaves the red on the same soil" {
+  var driver = Driver(garden_with([beans(), peas()]))
+  _ = driver.press("\r+")
+  expect red_ground(driver.app)
+    == [20, 30, 40, 50].flat_map(y => [200, 210, 220, 230].map(x => (x, y)))
+  _ = driver.press("--")
+  expect red_ground(driver.app) == [(200, 0), (200, 50)]
+  _ = driver.press("-")
+  expect red_ground(driver.app) == [(200, 0)]
+}
+
 // There are few of each thing, so that patches often meet.
 type Small = Int where 0 <= it <= 5
 data Sowing { is_legume: Bool, x: Small, y: Small, size: Small, year: Small, month: Small }
 
-fn Sowing.patch(self) -> Patch {
+// A `step` that isn't the map's scale puts the patch's edges inside squares.
+fn Sowing.patch(self, step: Int) -> Patch {
   first = Date { year: 2022 + @year, month: 1 + @month * 2, day: 15 }
   Patch {
     ..peas(),
     family: if @is_legume { :legume } else { :brassica },
     spacing: patch.Spacing { across: 10, down: 10 },
     stay: Stay { first, last: first.plus_months(2) else panic("it's in range") },
-    area: area(@x * 20, @y * 20, 20 + @size * 20, 40),
+    area: area(@x * step, @y * step, step + @size * step, 2 * step),
   }
 }
 
 test "the red squares are those that a plain reading of the rule gives" (
   past: List<Sowing>,
   next: Sowing,
+  lifted: Small?,
+  legume_rest: Small?,
+  scrolled: (i8, i8),
 ) {
+  step = each(20, 13)
   var garden = garden_with([])
+  if legume_rest is some(years) { garden.rests[:legume] = years }
   for sowing in past {
-    garden.plantings.put(sowing.patch()) catch _taken {}
+    garden.plantings.put(sowing.patch(step)) catch _taken {}
   }
 
-  held = next.patch()
-  var expected = List<(Int, Int)>()
-  for y in 0..200 by 20 {
-    for x in 0..300 by 20 {
-      is_red = garden.plantings.patches.any(other => {
-        months = if held.family is :legume { 24 } else { 36 }
-        rested = other.stay.last.plus_months(months) else panic("it's in range")
-        other.family == held.family
-          and other.area.left <= x < other.area.right
-          and other.area.top <= y < other.area.bottom
-          and other.stay.last < held.stay.first <= rested
-      })
+  held = next.patch(step)
+  var others = copy garden.plantings.patches, original: Size? = none
+  if lifted is some(index) and index < others.size {
+    others.remove(index)
+    original = index
+  }
 
-      if is_red { expected.push((x, y)) }
+  too_recent = others.filter(other => {
+    years = if held.family is :legume { legume_rest else 2 } else { 3 }
+    rested = other.stay.last.plus_months(years * 12) else panic("it's in range")
+    other.family == held.family and other.stay.last < held.stay.first <= rested
+  })
+
+  for scale in [5, 10, 20, 50, 100] {
+    shown = App {
+      ..App(garden, held.stay.first),
+      hand: :patch(Carried { patch: held, original }),
+      cursor: area(0, 0, scale, scale),
+      camera: camera.Camera { left: Int(scrolled.0) - 20, top: Int(scrolled.1) - 20 },
     }
-  }
 
-  hand = app.Hand.patch(Carried { patch: held, original: none })
-  expect red_ground(App { ..App(garden, held.stay.first), hand }) == expected
+    expect red_ground(shown) == corners_in_sight(shown).filter(((x, y)) => {
+      too_recent.any(other => share_soil(other.area, area(x, y, scale, scale)))
+    })
+  }
 }
