@@ -21,6 +21,17 @@ pub data Camera { left: Int = -20, top: Int = -20 }
 
 // Returns every square that has any of the area in it, counted from the map's top left corner.
 pub fn Camera.squares(self, area: Area, scale: Length) -> Squares {
+  // At any scale, a square is one of them exactly when its own ground and the area meet.
+  claim every at: Int {
+    x = (@left.floor_div(scale) + at) * scale
+    (result.left <= at < result.right) == (area.left < x + scale and x < area.right)
+  }
+
+  claim every at: Int {
+    y = (@top.floor_div(scale) + at) * scale
+    (result.top <= at < result.bottom) == (area.top < y + scale and y < area.bottom)
+  }
+
   (column, row) = (@left.floor_div(scale), @top.floor_div(scale))
   Squares {
     left: area.left.floor_div(scale) - column,
