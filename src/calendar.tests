@@ -1,5 +1,7 @@
 import ./beds { Bed }
+import ./dates { Stay }
 import ./helpers { area, crop, garden_with, home_bed, lettuce, peas }
+import ./patch { Spacing }
 
 test "a year's calendar, from patches that were entered out of order" {
   garden = garden_with([
@@ -77,3 +79,88 @@ test "a name can't send commands to a terminal or a printer" {
 }
 
 expect text(Garden {}, 2027) == "Planting calendar for 2027\n\nNothing is planted this year.\n"
+
+// There are few names and days, so that plantings often look alike, and meet the ends of the year.
+type Few = Int where 0 <= it <= 2
+type Centimeters = Int where 1 <= it <= 90
+
+data Sowing {
+  name: Few,
+  year: Few,
+  season: Few,
+  length: Few,
+  width: Centimeters,
+  across: Centimeters,
+}
+
+const names = ["Kale", "Leeks", "Peas"]
+
+// Each has a strip of its own, and only the first few strips are in the bed.
+fn Sowing.patch(self, strip: Int) -> Patch {
+  (month, day) = [(1, 1), (6, 15), (12, 31)][@season]
+  first = Date { year: 2026 + @year, month, day }
+  last = first.plus_days([0, 100, 800][@length]) else panic("it's in range")
+  Patch {
+    crop: names[@name],
+    family: :other,
+    spacing: Spacing { across: @across, down: 30 },
+    stay: Stay { first, last },
+    area: area(strip * 100, 0, @width, 70),
+  }
+}
+
+// Sets out the plants one at a time. A strip has room for two rows.
+fn Sowing.plants(self) -> Int {
+  var count = 0
+  for _ in @across..=@width by @across { count += 2 }
+  count
+}
+
+test "the printed page has each planting once, under its month, with its own count" (
+  sowings: List<Sowing>,
+) {
+  var garden = garden_with([]), expected = List<Text>(), totals = [0, 0, 0]
+  for strip, sowing in sowings {
+    patch = sowing.patch(strip)
+    garden.plantings.put(patch)
+    (first, last) = (patch.stay.first, patch.stay.last)
+    count = "{patch.crop}: {sowing.plants()} plants"
+    if first.year == 2027 {
+      expected.push("{time.month_names[first.month - 1]} {first.day}  Plant {count}")
+      totals[sowing.name] += sowing.plants()
+    }
+
+    if last.year == 2027 {
+      expected.push("{time.month_names[last.month - 1]} {last.day}  Clear {patch.crop}")
+    }
+
+    if first.year < 2027 and last.year >= 2027 { expected.push("Already in the ground {count}") }
+  }
+
+  planted = sowings.filter(sowing => sowing.year == 1)
+  for index, name in names {
+    if planted.any(sowing => sowing.name == index) {
+      expected.push("Plants to raise or buy {totals[index].with_commas()}  {name}")
+    }
+  }
+
+  if not planted.is_empty() {
+    expected.push("Plants to raise or buy {totals.sum().with_commas()}  in all")
+  }
+
+  expect entries(text(garden, 2027)).sorted() == expected.sorted()
+}
+
+// Returns the start of each entry on the page, after the heading that it's under.
+fn entries(page: Str) -> List<Text> {
+  var heading = "", found = List<Text>()
+  for line in page.lines() {
+    if not line.starts_with(" ") {
+      heading = line
+    } else if not line.contains(" × 0.7 m") {
+      found.push("{heading} {line.cut_text(", ").0.cut('(').0.trim()}")
+    }
+  }
+
+  found
+}
