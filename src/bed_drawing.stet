@@ -60,6 +60,10 @@ fn App.chosen_bed(edit self) -> Bed? {
 }
 
 fn App.change_bed(edit self, before: Bed?, after: Bed?) -> Bool {
+  // Every key that changes a bed comes through here.
+  claim @garden().plantings == (old self).garden().plantings
+  claim identical(@garden().rests, (old self).garden().rests)
+
   if before == after { return true }
   year = @day.year
   @history.change((edit draft) => draft.change_bed(year, before, after)) catch overlap {

@@ -96,6 +96,20 @@ pub fn App.delete_patch(edit self) {
 }
 
 fn App.put_down_patch(edit self, carried: Carried) {
+  // The garden gets the very patch that she's carrying, or else she's still holding it.
+  spec had = (old self).garden().plantings.patches
+  spec is_allowed = garden.may_plant((old self).garden(), carried.patch, carried.original)
+  claim if not is_allowed { identical(@history, old @history) and @hand == old @hand }
+  claim if is_allowed {
+    @hand is :empty
+      and @garden().plantings.patches
+        == if carried.original is some(index) {
+          had[..index] + [carried.patch] + had[index + 1..]
+        } else {
+          had + [carried.patch]
+        }
+  }
+
   if not @plant(carried.patch, carried.original) { return }
   @hand = :empty
   @notice = :done("{carried.patch.crop}: {carried.patch.count().with_noun("plant", "plants")}.")
