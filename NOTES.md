@@ -22,9 +22,9 @@
 - A patch that a redrawn bed leaves behind stays where it is, and can still be edited there.
 - Ground rests up to and including the anniversary of a relative's last day. After 29 February, it's
   free again on 1 March. A second sowing of one family in the same season is warned about too.
-- Beds can't overlap. A change to them holds from the calendar's year on. It reaches back as well if
-  nothing was planted before that year, and stops at a later year that has changed the same bed or
-  put another on that ground.
+- Beds can't overlap. A change to them holds from the calendar's year on, and stops at a later year
+  that has changed the same bed or put another on that ground. If nothing was planted before that
+  year, it reaches back as well, as far as the last year from which the beds were changed.
 - The ground reaches 10 km each way from the starting point, and the calendar from year 0 to 9999.
 - A garden can be open in only one window. Undo goes back as far as the start of this run.
 - If a save fails, the screen says so and it's tried again every two seconds. If it still fails at

@@ -102,6 +102,28 @@ test "clearing ends a patch on this day, and deleting forgets it" {
   expect driver.patches().is_empty()
 }
 
+test "moving, editing, clearing and deleting touch only the patch under the cursor" {
+  chosen = Patch { ..peas(), crop: "Chosen", area: area(100, 0, 100, 100) }
+  east = Patch { ..peas(), crop: "East", area: area(200, 0, 100, 100) }
+  follow_on = Patch { ..lettuce(), area: chosen.area }
+  var driver = Driver(garden_with([peas(), chosen, east, follow_on]))
+  (keys, changed) = each(
+    ("\rj\r", Patch { ..chosen, area: area(100, 20, 100, 100) }),
+    ("e!\r\r", Patch { ..chosen, crop: "Chosen!" }),
+    ("c", Patch { ..chosen, stay: stay("2027-04-01", "2027-05-01") }),
+  )
+  _ = driver.press("L{keys}")
+  expect driver.patches() == [peas(), changed, east, follow_on]
+  _ = driver.press("x")
+  expect driver.patches() == [peas(), east, follow_on]
+}
+
+test "the calendar is on a carried patch's first day" {
+  var driver = Driver(garden_with([peas()]))
+  expect driver.press("\r").contains("Thu 1 Apr 2027")
+  expect driver.press("]").contains("Thu 8 Apr 2027")
+}
+
 test "a new patch is typed in, carried and put down" {
   var driver = Driver(garden_with([]))
   screen = driver.press("lpOca\r{down}{left}{down}{erase}20\t30{down}{down}{erase}4w")

@@ -35,6 +35,15 @@ test "an earlier year keeps the beds that it had" {
   expect names_in(garden, 2027) == ["Home"] and names_in(garden, 2040) == ["Renamed"]
 }
 
+test "with nothing planted before it, a change reaches back only to the previous one" {
+  var garden = garden_with([peas()])
+  renamed = Bed { ..home_bed(), name: "Renamed" }
+  garden.change_bed(2028, home_bed(), renamed)
+  garden.plantings.remove(0)
+  garden.change_bed(2030, renamed, Bed { ..renamed, name: "Latest" })
+  expect names_in(garden, 2027) == ["Home"] and names_in(garden, 2028) == ["Latest"]
+}
+
 test "a change reaches later layouts, unless they've used that ground or changed that bed" {
   var garden = garden_with([peas()])
   garden.change_bed(2029, home_bed(), Bed { name: "Wide", area: area(0, 0, 500, 120) })
