@@ -2,7 +2,7 @@
 import extra/tui
 import server/scenarios { HostProcess, becomes_true, read_file, run_command, start_command }
 import ./driver { Driver, errands, escape, right }
-import ./helpers { day, garden_with, lettuce, peas }
+import ./helpers { crop, day, garden_with, lettuce, peas }
 import ./main
 import ./storage
 
@@ -134,6 +134,21 @@ test "the calendar is shown, and written to a file" with scenarios {
     scenarios.set_disk_fault(:ok)
     press(app, "P\r", "Wrote plot/calendar-2027.txt")
     expect read_file("plot/calendar-2027.txt") == run_command("plot --print 2027").stdout
+    app.type_text("q")
+    expect app.wait_for_exit(1s) == 0
+  })
+}
+
+test "the calendar is that of the year that she asks for, and not of this one" with scenarios {
+  scenarios.run(main.main, autostart: false, () => {
+    kale = crop("Kale", :brassica, "2029-05-01", "2029-12-01")
+    scenarios.write_file("plot/garden.json", storage.to_text(garden_with([peas(), kale])))
+    printed = run_command("plot --print 2029").stdout
+    expect printed.contains("Plant Kale: 16 plants") and not printed.contains("Peas")
+    app = open_garden()
+    press(app, ">>P", "Plant Kale: 16 plants")
+    press(app, "\r", "Wrote plot/calendar-2029.txt")
+    expect read_file("plot/calendar-2029.txt") == printed
     app.type_text("q")
     expect app.wait_for_exit(1s) == 0
   })
