@@ -1,7 +1,7 @@
 import time { Date }
 import ./dates { Stay }
 import ./driver { Driver, down, erase, escape, left }
-import ./helpers { area, crop, day, garden_with, lettuce, peas, share_soil }
+import ./helpers { area, crop, day, garden_with, lettuce, peas, share_soil, stay }
 
 // Returns the corner of each square of a 60 by 16 map, in centimeters, a row at a time.
 fn corners_in_sight(app: App) -> List<(Int, Int)> {
@@ -11,23 +11,27 @@ fn corners_in_sight(app: App) -> List<(Int, Int)> {
   List.filled_by(30 * 16, at => (left_edge + at % 30 * scale, top_edge + at / 30 * scale))
 }
 
-// Returns the corner of each square that's red.
-fn red_ground(app: App) -> List<(Int, Int)> {
-  var frame = Frame.new((60, 16)), is_red = List<Bool>(), corners = List<(Int, Int)>()
+// Returns the corner of each square that has the background of one of these styles.
+fn ground_in(app: App, styles: [Style]) -> List<(Int, Int)> {
+  var frame = Frame.new((60, 16)), matches = List<Bool>(), corners = List<(Int, Int)>()
   draw(edit frame, app)
-  reds = [palette.too_recent.background, palette.under_hand(palette.too_recent).background]
+  backgrounds = styles.map(style => style.background)
   for runs in frame.runs() {
     for run in runs {
-      is_red.grow_by(run.text.char_count(), reds.has(run.style.background))
+      matches.grow_by(run.text.char_count(), backgrounds.has(run.style.background))
     }
   }
 
   for at, corner in corners_in_sight(app) {
-    expect is_red[at * 2] == is_red[at * 2 + 1]
-    if is_red[at * 2] { corners.push(corner) }
+    expect matches[at * 2] == matches[at * 2 + 1]
+    if matches[at * 2] { corners.push(corner) }
   }
 
   corners
+}
+
+fn red_ground(app: App) -> List<(Int, Int)> {
+  ground_in(app, [palette.too_recent, palette.under_hand(palette.too_recent)])
 }
 
 fn beans() -> Patch {
@@ -50,6 +54,30 @@ test "the same ground is red after its bed is redrawn and renamed" {
   _ = driver.press("BhLLJ\rr{erase}Big bed\rl\r")
   expect driver.app.beds().map(bed => bed.name) == ["Big bed"]
   expect red_ground(driver.app) == [(200, 20), (220, 20), (200, 40), (220, 40)]
+}
+
+test "ground is amber where a relative follows too soon" {
+  next_year = Patch { ..beans(), stay: stay("2028-05-15", "2028-09-30") }
+  var driver = Driver(garden_with([next_year, peas()]))
+  _ = driver.press("\r")
+  expect ground_in(driver.app, [palette.too_soon]) == [(200, 20), (220, 20), (200, 40), (220, 40)]
+}
+
+test "ground is shown as taken only if another crop has it on one of the patch's days" {
+  radish = crop("Radish", :brassica, "2027-06-30", "2027-07-31", area(120, 0, 40, 40))
+  var driver = Driver(garden_with([peas(), lettuce(), radish]))
+  expect not driver.press("\rl").contains("is taken")
+  expect ground_in(driver.app, [palette.taken]) == [(120, 0), (140, 0), (120, 20), (140, 20)]
+  expect ground_in(driver.app, [palette.blocked]).is_empty()
+  expect driver.press("l").contains("That ground is taken: Radish")
+  expect ground_in(driver.app, [palette.blocked]).size == 25
+}
+
+test "a patch that's put off isn't warned about itself, but its copy is" {
+  var driver = Driver(garden_with([crop("Kale", :brassica, "2027-04-01", "2027-06-30")]))
+  expect not driver.press("\r>").contains("grew here")
+  screen = driver.press("{escape}<y>")
+  expect screen.contains("! Kale grew here") and screen.contains("rests 3")
 }
 
 test "a patch may go on red ground, and keeps its warning" {

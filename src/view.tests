@@ -49,6 +49,12 @@ test "the map has a dot for each plant that's counted" {
   expect driver.press("l").contains("8 plants (4 × 2)")
 }
 
+test "no dot stands in the strip that's too narrow for a whole plant, at either zoom" {
+  patch = Patch { ..peas(), area: area(20, 20, 85, 80), spacing: Spacing { across: 30, down: 45 } }
+  var driver = Driver(garden_with([patch]))
+  expect driver.press(each("", "+")).count("•") == 2
+}
+
 test "a date or a year can be typed" {
   var driver = Driver()
   expect driver.press("g2028-02-29\r").contains("Tue 29 Feb 2028")
