@@ -28,7 +28,6 @@ pub fn Beds.new() -> Beds { Beds { layouts: [] } }
 pub fn Beds.in_year(self, year: Year) -> List<Bed> {
   claim result == beds_in(@layouts, year, [])
 
-  proof last_layout_counts(@layouts, year)
   if @layouts.last_where(layout => layout.since <= year) is some(layout) { layout.beds } else { [] }
 }
 
@@ -87,6 +86,9 @@ pub fn Beds.change(edit self, year: Year, before: Bed?, after: Bed?) {
   var layouts = @layouts.filter(layout => layout.since < year), is_spreading = true
   layouts.push(Layout { since: year, beds: replaced(current, before, after) })
   laters = @layouts.filter(layout => layout.since > year)
+
+  // The two filters lose nothing that the years on each side depend on. The loop then keeps the
+  // new layouts in step with the old ones.
   prove every y: Year {
     if y < year { beds_in(layouts, y, []) == beds_in(@layouts, y, []) }
   } by {

@@ -1,18 +1,6 @@
 // Lemmas about which layout a year has.
 part of beds
 
-proof fn last_layout_counts(layouts: [Layout], year: Year) {
-  claim every i in 0..layouts.size {
-    if layouts[i].since <= year and every j in i + 1..layouts.size { layouts[j].since > year } {
-      beds_in(layouts, year, []) == layouts[i].beds
-    }
-  }
-
-  claim if every layout in layouts { layout.since > year } { beds_in(layouts, year, []) == [] }
-
-  if layouts.size > 0 { last_layout_counts(layouts[..layouts.size - 1], year) }
-}
-
 // A year before `split` takes no notice of the layouts from then on.
 proof fn only_earlier_count(layouts: [Layout], split: Year, year: Year) {
   require year < split
