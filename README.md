@@ -36,22 +36,48 @@ you've grown a crop. Beds can be redrawn from one year to the next: earlier year
 and the soil keeps its history, which `v` shows.
 
 ## What's proved
-- Two crops never hold the same ground on the same day. The list of patches takes any patch that
-  clashes with none, and then changes no other. A file is checked against this rule as it's read.
-- A patch's count is its columns times its rows, and those are exactly as many whole spacings as fit
-  each way.
-- The relatives that are found for a patch are exactly the other patches of its family that were
-  cleared within the rest before it, or that are planted within the rest after it. No change to the
-  beds alters them, or any patch. Looking up the rest and painting the ground red are only tested.
-- A year's list of jobs has each planting and clearing of that year once, in order of date. Writing
-  it out, with its counts and totals, is only tested.
-- The garden is never saved unless loading it succeeded first. That loading refuses a damaged file
-  is only tested.
+Each item says where its proof stops. None of them rules out a panic.
+
+- **One crop at a time.** Two crops never hold the same ground on the same day. A patch that's put
+  down is accepted exactly when it's on free ground, has room for a plant, and is inside a bed or
+  has kept its ground and its year. The garden then gets that very patch, and no other changes. If
+  it's refused, the garden is as it was, and the reason that's found is true. Which patch a key
+  picks up, clears or deletes is only tested.
+- **Rotation.** The relatives that are found for a patch are exactly the other patches of its family
+  that were cleared within the rest before it, or that are planted within the rest after it. The
+  rest is the one that you chose for that family, or else its usual one. Of those that share its
+  soil, the one that's picked for a warning is the last to be cleared, or the first to follow. At
+  any zoom, an area's squares on the map are exactly those that have some of it. Painting those
+  squares red, and wording the warning, are only tested.
+- **Beds.** No change to the beds alters a patch, a rest or the relatives that are found. Once a crop
+  has been planted in an earlier year, all earlier years keep their beds. In the list of each year's
+  beds, a change is refused only for an overlap, is made exactly in the year that it starts from,
+  and never adds or removes another bed in any year. That the keys make that change, and how far it
+  reaches into later years or back into years with nothing planted, are only tested.
+- **Counts.** A patch's count is its columns times its rows, and those are exactly as many whole
+  spacings as fit each way. Showing it is only tested.
+- **Saving.** The garden is never saved unless loading it succeeded first, and loading makes do
+  without a garden only if the file is missing. Every change, undo and redo gives the garden a new
+  revision number, and a save marks that number as saved only once the garden has been written. Once
+  the screen is left, the program saves an unmarked revision, or else fails. That nothing else
+  touches those numbers is only tested, as are saving at each key, retrying, and reading it back.
+- **Undo.** Undo and redo each move by one version and lose none, and a change that fails leaves no
+  trace.
+- **The calendar.** A year's list of jobs has each planting and clearing of that year once, in order
+  of date. Writing it out, with its counts and totals, is only tested.
 
 ## What's only tested or checked
-The screen and its keys, undo, the rule that a patch goes inside a bed, and which beds each year has
-are tested. So is saving, through kills, power cuts, a full disk and a second copy of the program,
-and with 12,000 patches over 60 years. That no beds overlap is checked at each change and as the
-file is read.
+These are compared with a plain version, on generated gardens or keys:
+- the red squares, at every zoom, with the map scrolled and with patches off its grid
+- which beds each year has
+- the entries, counts and totals of the printed calendar
+- the saved file, which has to hold the garden as it stands after each action
+
+The rest of the screen and its keys are tested by examples. So is saving, through kills, signals,
+power cuts, a full disk, a damaged file and a second copy of the program, and with 12,000 patches
+over 60 years.
+
+That no beds overlap is checked at run time, at each change and as the file is read. A file is also
+checked for two crops on the same ground as it's read.
 
 NOTES.md has the rules, and the decisions that the specification left open.
