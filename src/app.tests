@@ -35,6 +35,12 @@ test "a bed is renamed and removed, and an earlier year still has it" {
   expect driver.press("<<").contains("Home")
 }
 
+test "last year keeps the beds that were drawn for it, before anything is planted" {
+  var driver = Driver()
+  _ = driver.press("<b\rOld\r>{each("BL\r", "r!\r", "X")}<")
+  expect driver.app.beds() == [Bed { name: "Old", area: area(0, 0, 240, 120) }]
+}
+
 test "the calendar waits while a bed is held" {
   var driver = Driver(garden_with([]))
   expect driver.press("B>").contains("1 May 2027")
