@@ -44,6 +44,37 @@ test "with nothing planted before it, a change reaches back only to the previous
   expect names_in(garden, 2027) == ["Home"] and names_in(garden, 2028) == ["Latest"]
 }
 
+// There are few years and places, so that the work often meets.
+type Few = Int where 0 <= it <= 3
+type Chore = draw | remove | plant
+data Work { chore: Chore, year: Few, place: Few }
+
+test "a change to the beds reaches back only if no earlier year has any of her work" (
+  works: List<Work>,
+) {
+  var garden = Garden {}, worked_in = List<Year>()
+  for number, work in works {
+    (year, place) = (2025 + work.year, area(work.place * 100, 0, 100, 100))
+    had = copy garden.beds
+    before = had.around(place, year)
+    if before is none and work.chore is not :draw { continue }
+    worked_in.push(year)
+    if work.chore is :plant {
+      garden.plant(crop("Kale", :brassica, "{year}-05-01", "{year}-12-01", place)) catch _taken {}
+      continue
+    }
+
+    after: Bed? = if work.chore is :draw { Bed { name: "Bed {number}", area: place } } else { none }
+    garden.change_bed(year, before, after)
+    expect garden.beds.around(place, year) == after
+    has_past = worked_in.any(other => other < year)
+    for earlier in 2024..year {
+      expect garden.beds.in_year(earlier)
+        == if has_past { had.in_year(earlier) } else { garden.beds.in_year(year) }
+    }
+  }
+}
+
 test "a change reaches later layouts, unless they've used that ground or changed that bed" {
   var garden = garden_with([peas()])
   garden.change_bed(2029, home_bed(), Bed { name: "Wide", area: area(0, 0, 500, 120) })
