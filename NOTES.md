@@ -23,8 +23,9 @@
 - Ground rests up to and including the anniversary of a relative's last day. After 29 February, it's
   free again on 1 March. A second sowing of one family in the same season is warned about too.
 - Beds can't overlap. A change to them holds from the calendar's year on, and stops at a later year
-  that has changed the same bed or put another on that ground. If nothing was planted before that
-  year, it reaches back as well, as far as the last year from which the beds were changed.
+  that has changed the same bed or put another on that ground. If nothing was planted or drawn
+  before that year, all earlier years get its beds, so that their crops can be filled in. Drawing
+  in year 0 doesn't count.
 - The ground reaches 10 km each way from the starting point, and the calendar from year 0 to 9999.
 - A garden can be open in only one window. Undo goes back as far as the start of this run.
 - If a save fails, the screen says so and it's tried again every two seconds. If it still fails at

@@ -49,11 +49,12 @@ Each item says where its proof stops. None of them rules out a panic.
   soil, the one that's picked for a warning is the last to be cleared, or the first to follow. At
   any zoom, an area's squares on the map are exactly those that have some of it. Painting those
   squares red, and wording the warning, are only tested.
-- **Beds.** No change to the beds alters a patch, a rest or the relatives that are found. Once a crop
-  has been planted in an earlier year, all earlier years keep their beds. In the list of each year's
-  beds, a change is refused only for an overlap, is made exactly in the year that it starts from,
-  and never adds or removes another bed in any year. That the keys make that change, and how far it
-  reaches into later years or back into years with nothing planted, are only tested.
+- **Beds.** No change to the beds alters a patch, a rest or the relatives that are found. Once an
+  earlier year has a crop, or a change to the beds on record, all earlier years keep their beds. In
+  the list of each year's beds, a change is refused only for an overlap, is made exactly in the year
+  that it starts from, and never adds or removes another bed from then on. That the keys make that
+  change, that it goes on record, and how far it reaches into later years or back into empty ones,
+  are only tested.
 - **Counts.** A patch's count is its columns times its rows, and those are exactly as many whole
   spacings as fit each way. Showing it is only tested.
 - **Saving.** The garden is never saved unless loading it succeeded first, and loading makes do

@@ -37,9 +37,27 @@ spec fn beds_in(layouts: [Layout], year: Year, otherwise: [Bed]) -> [Bed] {
   if last.since <= year { last.beds } else { beds_in(layouts[..layouts.size - 1], year, otherwise) }
 }
 
-// Returns the first year of the layout that this year has.
-pub fn Beds.drawn_since(self, year: Year) -> Year {
-  @layouts.last_where(layout => layout.since <= year)?.since else 0
+// Whether the gardener has changed the beds in an earlier year. The layout of year 0 doesn't count,
+// since that's where `reach_back` puts its copy.
+pub fn Beds.were_changed_before(self, year: Year) -> Bool {
+  @layouts.any(layout => 0 < layout.since < year)
+}
+
+// Gives all earlier years the beds of this one.
+pub fn Beds.reach_back(edit self, year: Year) {
+  claim every any_year: Year {
+    @in_year(any_year) == (old self).in_year(max(any_year, year))
+  }
+
+  first = Layout { since: 0, beds: @in_year(year) }
+  prove every y: Year {
+    beds_in([first] + @layouts.filter(layout => layout.since >= max(year, 1)), y, [])
+      == beds_in(@layouts, max(y, year), [])
+  } by {
+    first_stands_in(@layouts, first, year, y)
+  }
+
+  @layouts = [first] + @layouts.filter(layout => layout.since >= max(year, 1))
 }
 
 // Returns the bed that has all of the area in it.

@@ -20,3 +20,20 @@ proof fn only_later_count(layouts: [Layout], split: Year, year: Year) {
 
   if layouts.size > 0 { only_later_count(layouts[..layouts.size - 1], split, year) }
 }
+
+// A first layout with the beds of `split` can stand in for all of those before it.
+proof fn first_stands_in(layouts: [Layout], first: Layout, split: Year, year: Year) {
+  require first.since == 0, first.beds == beds_in(layouts, split, [])
+  require every i in 1..layouts.size { layouts[i - 1].since < layouts[i].since }
+
+  claim beds_in([first] + layouts.filter(layout => layout.since >= max(split, 1)), year, [])
+    == beds_in(layouts, max(year, split), [])
+
+  if layouts.last() is some(last) {
+    if last.since > split {
+      first_stands_in(layouts[..layouts.size - 1], first, split, year)
+    } else {
+      prove layouts[..layouts.size - 1].filter(layout => layout.since >= max(split, 1)).is_empty()
+    }
+  }
+}

@@ -98,17 +98,29 @@ pub fn Garden.change_bed(edit self, year: Year, before: Bed?, after: Bed?) {
   // The soil remembers the same crops in the same places.
   claim identical(self, Garden { ..old self, beds: @beds })
 
-  // Once anything has been planted, the years before a change keep their beds.
-  claim if @plantings.patches.any(patch => patch.stay.first.year < year) {
+  // Once anything has been planted or drawn, the years before a change keep their beds.
+  claim if @plantings.patches.any(patch => patch.stay.first.year < year)
+      or (old @beds).were_changed_before(year) {
     every earlier: Year {
       if earlier < year { @beds.in_year(earlier) == (old @beds).in_year(earlier) }
     }
   }
 
-  // With no past to preserve, the change reaches back too, so that the gardener can draw her beds
-  // today and then fill in what they grew last year.
-  has_past = @plantings.patches.any(patch => patch.stay.first.year < year)
-  @beds.change(if has_past { year } else { @beds.drawn_since(year) }, before, after)
+  // This year gets just that change.
+  spec had = (old @beds).in_year(year)
+  claim if succeeds {
+    every bed: Bed {
+      @beds.in_year(year).has(bed) == (after == some(bed) or (had.has(bed) and before != some(bed)))
+    }
+  }
+
+  has_past =
+    @plantings.patches.any(patch => patch.stay.first.year < year) or @beds.were_changed_before(year)
+  @beds.change(year, before, after)
+
+  // With no past to preserve, the beds reach back too, so that the gardener can draw them today and
+  // then fill in what they grew last year.
+  if not has_past { @beds.reach_back(year) }
 }
 
 pub fn Garden.rest(self, family: Family) -> RestYears {

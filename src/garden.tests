@@ -35,13 +35,14 @@ test "an earlier year keeps the beds that it had" {
   expect names_in(garden, 2027) == ["Home"] and names_in(garden, 2040) == ["Renamed"]
 }
 
-test "with nothing planted before it, a change reaches back only to the previous one" {
+test "an earlier year keeps its beds after its last crop is deleted" {
   var garden = garden_with([peas()])
   renamed = Bed { ..home_bed(), name: "Renamed" }
   garden.change_bed(2028, home_bed(), renamed)
   garden.plantings.remove(0)
   garden.change_bed(2030, renamed, Bed { ..renamed, name: "Latest" })
-  expect names_in(garden, 2027) == ["Home"] and names_in(garden, 2028) == ["Latest"]
+  expect names_in(garden, 2027) == ["Home"] and names_in(garden, 2028) == ["Renamed"]
+  expect names_in(garden, 2030) == ["Latest"]
 }
 
 // There are few years and places, so that the work often meets.
