@@ -72,6 +72,11 @@ test "the panel lists what a spot has grown, the latest first" {
   expect not driver.press("L").contains("Last grew")
 }
 
+test "a patch that's put off isn't what its own soil last grew" {
+  var driver = Driver(garden_with([peas(), lettuce()]))
+  expect driver.press("n\r>").contains("Last grew: Pea family")
+}
+
 test "the list of keys fits on a small terminal, and takes the keys while it's open" {
   var driver = Driver()
   screen = driver.press("?b")
