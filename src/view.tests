@@ -1,3 +1,4 @@
+import ./app { Carried }
 import ./driver { Driver, escape }
 import ./helpers { area, garden_with, lettuce, peas }
 import ./patch { Patch, Spacing }
@@ -75,6 +76,17 @@ test "the panel lists what a spot has grown, the latest first" {
 test "a patch that's put off isn't what its own soil last grew" {
   var driver = Driver(garden_with([peas(), lettuce()]))
   expect driver.press("n\r>").contains("Last grew: Pea family")
+}
+
+test "a patch that's picked up leaves nothing of itself behind on the screen" (choices: List<u8>) {
+  keys = "hjklHJKL+-][}\{><o".char_list()
+  var lifted = Driver(garden_with([peas(), lettuce()])), new = Driver(garden_with([lettuce()]))
+  _ = lifted.press("\r")
+  (new.app.hand, new.app.day) = (:patch(Carried { patch: peas(), original: none }), lifted.app.day)
+  for choice in choices.first_items(20) {
+    key = "{keys[choice % keys.size]}"
+    expect lifted.press(key) == new.press(key)
+  }
 }
 
 test "the list of keys fits on a small terminal, and takes the keys while it's open" {
