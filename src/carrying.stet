@@ -4,6 +4,11 @@ part of app
 // The patch at `original` stays in the garden until this one is put down in its place.
 pub data Carried { patch: Patch, original: Size? }
 
+// Returns the index of the garden's patch that's in her hand.
+pub fn App.lifted(self) -> Size? {
+  if @hand is :patch(carried) { carried.original } else { none }
+}
+
 // While a patch is carried, the calendar is on its first day.
 fn App.carry(edit self, carried: Carried) {
   @hand = :patch(carried)

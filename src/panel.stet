@@ -68,7 +68,7 @@ fn describe(app: App, patch: Patch, own_index: Size?) {
 
 fn soil_memory(app: App) {
   area = app.held_area() else app.cursor
-  grown = rotation.grown_before(app.day, area, app.garden().plantings.patches)
+  grown = rotation.grown_before(app.day, area, app.garden().plantings.patches, app.lifted())
   latest = grown.first() else return
   ui.with_size((_, rows) => {
     ui.label("Last grew: {latest.family.title}", style: heading)

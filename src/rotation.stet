@@ -93,17 +93,22 @@ pub fn Relatives.upcoming_under(self, area: Area) -> Patch? {
   @upcoming.filter(other => other.area.overlaps(area)).min_by(other => other.stay.first)
 }
 
-// Returns what has grown in the area and been cleared before that day, the latest first.
-pub fn grown_before(day: Date, area: Area, patches: [Patch]) -> List<Patch> {
+// Returns what has grown in the area and been cleared before that day, the latest first. The patch
+// at `lifted` is in her hand, so it's no part of the soil's past.
+pub fn grown_before(day: Date, area: Area, patches: [Patch], lifted: Size?) -> List<Patch> {
   claim every patch: Patch {
     result.has(patch)
-      == (patches.has(patch) and patch.stay.last < day and patch.area.overlaps(area))
+      == (is_among(patch, patches, lifted) and patch.stay.last < day and patch.area.overlaps(area))
   }
 
   claim every i in 1..result.size { result[i - 1].stay.last >= result[i].stay.last }
 
-  patches
-    .filter(patch => patch.stay.last < day and patch.area.overlaps(area))
-    .sorted_by(patch => patch.stay.last)
-    .reversed()
+  var grown = List<Patch>()
+  for index, patch in patches {
+    if lifted != some(index) and patch.stay.last < day and patch.area.overlaps(area) {
+      grown.push(patch)
+    }
+  }
+
+  grown.sorted_by(patch => patch.stay.last).reversed()
 }

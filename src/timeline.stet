@@ -17,8 +17,7 @@ pub fn draw(edit frame: Frame, app: App) {
   frame.put(0, 1, "─".repeat(frame.columns), palette.grass)
   focus = app.held_area() else app.cursor
   for index, patch in app.garden().plantings.patches {
-    is_lifted = app.hand is :patch(carried) and carried.original == some(index)
-    if patch.area.overlaps(focus) and not is_lifted {
+    if patch.area.overlaps(focus) and app.lifted() != some(index) {
       draw_stay(edit frame, patch, year, palette.of_family(patch.family))
     }
   }
