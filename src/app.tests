@@ -1,6 +1,6 @@
 // These tests type keys, as the gardener would.
 import ./driver { Driver, down, erase, errands, escape, left, right }
-import ./helpers { area, garden_with, home_bed, lettuce, peas, share_soil, stay }
+import ./helpers { area, crop, garden_with, home_bed, lettuce, peas, share_soil, stay }
 
 test "a bed is drawn, sized and named" {
   var driver = Driver()
@@ -26,6 +26,16 @@ test "a redrawn bed leaves its patches where they are, and says so" {
   var driver = Driver(garden_with([peas()]))
   expect driver.press("Bl\r").contains("1 patch is now outside the beds.")
   expect driver.app.garden().plantings.patches == [peas()]
+}
+
+test "she's told when last autumn's crop is left outside, by redrawing or by removing" {
+  var driver = Driver(garden_with([crop("Garlic", :allium, "2026-10-15", "2027-07-10")]))
+  expect driver.press(each("Bl\r", "X")).contains("1 patch is now outside the beds.")
+}
+
+test "a bed isn't blamed for a patch that was outside already" {
+  var driver = Driver(garden_with([peas()]))
+  expect not driver.press("XJJb\r\rBL\r").contains("outside the beds")
 }
 
 test "a bed is renamed and removed, and an earlier year still has it" {
