@@ -38,6 +38,44 @@ test "a bed isn't blamed for a patch that was outside already" {
   expect not driver.press("XJJb\r\rBL\r").contains("outside the beds")
 }
 
+// There are few years and places, so that a change often meets a patch.
+type Few = Int where 0 <= it <= 2
+data Sowing { place: Few, year: Few, winters: Few }
+data Redrawing { year: Few, kind: u8 }
+
+fn has_bed(garden: Garden, patch: Patch, year: time.Year) -> Bool {
+  garden.beds.in_year(year).any(bed => bed.area.contains(patch.area))
+}
+
+test "any change to a bed tells of just the patches that it leaves outside" (
+  sowings: List<Sowing>,
+  redrawings: List<Redrawing>,
+) {
+  var garden = garden_with([])
+  for sowing in sowings {
+    (year, place) = (2026 + sowing.year, area(sowing.place * 100, 0, 100, 100))
+    leeks = crop("Leeks", :allium, "{year}-05-01", "{year + sowing.winters}-06-01", place)
+    garden.plant(leeks) catch _taken {}
+  }
+
+  var driver = Driver(garden)
+  for redrawing in redrawings.first_items(6) {
+    before = copy driver.app.garden()
+    driver.app.cursor = area(140, 0, 20, 20)
+    keys = ["Bl\r", "Bh\r", "BH\r", "BL\r", "X"][redrawing.kind % 5]
+    screen = driver.press("{escape}g{2026 + redrawing.year}\r{keys}")
+    count = driver.patches().count(patch => [2026, 2027, 2028, 2029, 2030].any(year => {
+      patch.stay.touches_year(year)
+        and has_bed(before, patch, year)
+        and not has_bed(driver.app.garden(), patch, year)
+    }))
+
+    expect screen.contains("now outside") == (count > 0)
+    expect count == 0
+      or screen.contains(" {count.with_noun("patch is", "patches are")} now outside")
+  }
+}
+
 test "a bed is renamed and removed, and an earlier year still has it" {
   var driver = Driver(garden_with([peas()]))
   expect driver.press(">r{erase}Salads\r").contains("Salads")
