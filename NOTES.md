@@ -19,7 +19,8 @@
 
 ## Other rules
 - A patch is put down inside one bed of the year that it's planted, with room for at least one plant.
-- A patch that a redrawn bed leaves behind stays where it is, and can still be edited there.
+- A patch that a redrawn or removed bed leaves behind stays where it is, and can still be edited
+  there. The screen says how many patches that change left outside, in any of their years.
 - Ground rests up to and including the anniversary of a relative's last day. After 29 February, it's
   free again on 1 March. A second sowing of one family in the same season is warned about too.
 - Beds can't overlap. A change to them holds from the calendar's year on, and stops at a later year

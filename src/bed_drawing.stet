@@ -31,7 +31,7 @@ pub fn App.rename_bed(edit self, bed: Bed, typed: Str) {
 
 pub fn App.remove_bed(edit self) {
   bed = @chosen_bed() else return
-  if @change_bed(bed, none) {
+  if @change_bed(bed, none) and @notice is not :problem(_) {
     @notice = :done("Removed {bed.name}. Its soil keeps its history.")
   }
 }
@@ -39,18 +39,7 @@ pub fn App.remove_bed(edit self) {
 fn App.put_down_bed(edit self, sketch: Sketch) {
   if not @change_bed(sketch.original, sketch.bed) { return }
   @hand = :empty
-  if sketch.original is none {
-    @dialog = :bed_name(Naming { bed: sketch.bed, typed: "" })
-    return
-  }
-
-  stranded = @garden().plantings.patches.count(patch => {
-    patch.stay.first.year >= @day.year and @garden().bed_of(patch) is none
-  })
-
-  if stranded > 0 {
-    @notice = :problem("{stranded.with_noun("patch is", "patches are")} now outside the beds.")
-  }
+  if sketch.original is none { @dialog = :bed_name(Naming { bed: sketch.bed, typed: "" }) }
 }
 
 fn App.chosen_bed(edit self) -> Bed? {
@@ -66,9 +55,15 @@ fn App.change_bed(edit self, before: Bed?, after: Bed?) -> Bool {
 
   if before == after { return true }
   year = @day.year
+  former = @garden().beds
   @history.change((edit draft) => draft.change_bed(year, before, after)) catch overlap {
     @notice = :problem("That would overlap {overlap.other.name}.")
     return false
+  }
+
+  stranded = @garden().count_stranded(former)
+  if stranded > 0 {
+    @notice = :problem("{stranded.with_noun("patch is", "patches are")} now outside the beds.")
   }
 
   true

@@ -93,6 +93,19 @@ pub fn Garden.plant(edit self, patch: Patch, replacing: Size? = none) {
 // Returns the bed that the patch is in, in the year that it's planted.
 pub fn Garden.bed_of(self, patch: Patch) -> Bed? { @beds.around(patch.area, patch.stay.first.year) }
 
+// Counts the patches that a former bed held, in any of their years, and that no bed holds now.
+pub fn Garden.count_stranded(self, former: Beds) -> Size {
+  @plantings.patches.count(patch => {
+    for year in patch.stay.first.year..=patch.stay.last.year {
+      if @beds.around(patch.area, year) is none and former.around(patch.area, year) is not none {
+        return true
+      }
+    }
+
+    false
+  })
+}
+
 // Draws, redraws, renames or removes a bed, from this year on.
 pub fn Garden.change_bed(edit self, year: Year, before: Bed?, after: Bed?) {
   // The soil remembers the same crops in the same places.
