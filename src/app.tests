@@ -135,6 +135,19 @@ test "a copy is carried into next year" {
   expect driver.patches() == [peas(), Patch { ..peas(), stay: stay("2028-04-01", "2028-06-30") }]
 }
 
+test "a patch that's put off a month and brought back still has its last day" {
+  var driver = Driver(garden_with([lettuce()]))
+  _ = driver.press("n\r}\{\r")
+  expect driver.patches() == [lettuce()]
+}
+
+test "a copy has the same dates in another year, whether she turns to it or types it" {
+  garlic = crop("Garlic", :allium, "2027-10-15", "2028-07-10")
+  var driver = Driver(garden_with([garlic]))
+  _ = driver.press("ny{each(">", "g2028\r")}\r")
+  expect driver.patches() == [garlic, Patch { ..garlic, stay: stay("2028-10-15", "2029-07-10") }]
+}
+
 test "a patch turns with its rows" {
   rows = Patch {
     ..peas(),
