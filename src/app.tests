@@ -148,6 +148,16 @@ test "a copy has the same dates in another year, whether she turns to it or type
   expect driver.patches() == [garlic, Patch { ..garlic, stay: stay("2028-10-15", "2029-07-10") }]
 }
 
+test "typing a year moves a patch of any season as turning to it does" {
+  first = Date { year: each(2027, 2028), month: each(1..=12), day: 15 }
+  last = first.plus_days(200) else panic("it's in range")
+  years = each(-1, 1, 2)
+  patch = Patch { ..peas(), stay: Stay { first, last } }
+  var driver = Driver(garden_with([patch]))
+  _ = driver.press("g{first}\r\rg{first.year + years}\r\r")
+  expect patch.stay.shifted(:months(12 * years)) == driver.patches()[0].stay
+}
+
 test "a patch turns with its rows" {
   rows = Patch {
     ..peas(),

@@ -23,7 +23,17 @@ pub fn after(day: Date, step: Step) -> Date? {
   }
 }
 
+fn Step.is_whole_years(self) -> Bool { self is :months(count) and count % 12 == 0 }
+
+// Returns none past either end of the calendar.
 pub fn Stay.shifted(self, step: Step) -> Stay? {
+  claim if result is some(moved) { after(@first, step) == moved.first }
+
+  // In another year a crop has the same dates. Otherwise it's in the ground for just as long.
+  claim if result is some(moved) {
+    if step.is_whole_years() { after(@last, step) == moved.last } else { moved.days() == @days() }
+  }
+
   Stay.of(try after(@first, step), try after(@last, step))
 }
 
