@@ -33,6 +33,9 @@
   the end, the garden's file is printed on standard output.
 - While a patch is carried, the calendar is on its first day, and turning it moves the patch's dates.
   Quitting then leaves the garden as it was before the patch was picked up.
+- A patch that's moved by years keeps its dates, and otherwise it keeps its number of days. A date
+  that the new month doesn't have becomes that month's last. `n` and `N` still stop at the dates
+  that a carried patch had.
 - Deleting a patch erases it from the soil's history. Clearing one only ends it early.
 - The calendar's totals count the plants that go in during its year, and not those that are already
   in the ground. Names that differ only in case are one crop.

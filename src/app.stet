@@ -108,18 +108,17 @@ pub fn App.go_to(edit self, day: Date) { @turn_calendar(:days(time.days_between(
 
 pub fn App.go_to_typed(edit self, typed: Str) {
   text = typed.trim()
-  day = if text.to_int() is some(number) and time.Year.of(number) is some(year) {
-    @day.plus_months((year - @day.year) * 12)
-  } else {
-    Date.parse(text)
-  }
-
-  if day is some(found) {
-    (@dialog, @notice) = (:closed, :quiet)
-    @go_to(found)
+  step: Step = if text.to_int() is some(number) and time.Year.of(number) is some(year) {
+    :months((year - @day.year) * 12)
+  } else if Date.parse(text) is some(day) {
+    :days(time.days_between(@day, day))
   } else {
     @notice = :problem("That isn't a date or a year.")
+    return
   }
+
+  (@dialog, @notice) = (:closed, :quiet)
+  @turn_calendar(step)
 }
 
 // Turns to the nearest day, later or earlier, on which a patch appears or is gone.

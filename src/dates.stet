@@ -34,7 +34,9 @@ pub fn Stay.shifted(self, step: Step) -> Stay? {
     if step.is_whole_years() { after(@last, step) == moved.last } else { moved.days() == @days() }
   }
 
-  Stay.of(try after(@first, step), try after(@last, step))
+  first = try after(@first, step)
+  last = if step.is_whole_years() { after(@last, step) } else { first.plus_days(@days() - 1) }
+  Stay.of(first, try last)
 }
 
 // Such as "1 Apr – 30 Jun 2027", or "20 Oct 2026 – 5 Jul 2027".
