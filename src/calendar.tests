@@ -73,6 +73,14 @@ test "a warning names the latest relative on that soil, by the gardener's own re
   expect not text(garden, 2027).contains("Too soon")
 }
 
+test "a crop has one total, however its accent was typed" {
+  garden = garden_with([
+    Patch { ..peas(), crop: "M\u{e2}che" },
+    Patch { ..lettuce(), crop: "Ma\u{302}che" },
+  ])
+  expect text(garden, 2027).contains("32  M\u{e2}che")
+}
+
 test "a name can't send commands to a terminal or a printer" {
   garden = garden_with([Patch { ..peas(), crop: "\x1b[2JPeas" }])
   expect not text(garden, 2027).contains("\x1b")

@@ -15,6 +15,11 @@ test "an exact name comes first, and a new one last" {
   expect names("Pea", [chickpeas]) == ["Chickpeas", "Peas", "Pea"]
 }
 
+test "her own crop is found, however its accent was typed" {
+  mache = crop("M\u{e2}che", :aster, "2026-09-01", "2026-12-01")
+  expect matching("Ma\u{302}che", [mache]) == [as_grown(mache)]
+}
+
 test "there's always something to choose" (search: Text) {
   expect not matching(search, []).is_empty()
 }
