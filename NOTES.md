@@ -38,7 +38,7 @@
   that a carried patch had.
 - Deleting a patch erases it from the soil's history. Clearing one only ends it early.
 - The calendar's totals count the plants that go in during its year, and not those that are already
-  in the ground. Names that differ only in case are one crop.
+  in the ground. Names that differ only in case, or in how an accent was typed, are one crop.
 - A crop of the family "Other" gets no warnings, unless that family is given a rest.
 - A square of the map is red if any part of it is, even where the carried patch has only the other
   part. The panel warns only if the patch itself is on that soil.

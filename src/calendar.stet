@@ -91,8 +91,8 @@ fn place(garden: Garden, patch: Patch, year: Year) -> Text {
 fn totals(planted: [Patch]) -> List<Text> {
   if planted.is_empty() { return ["", "Nothing is planted this year."] }
   var by_crop = Map<Text, (Text, Int)>()
-  for patch in planted.sorted_by(patch => unicode.fold_full(patch.crop)) {
-    by_crop.get_or_insert(unicode.fold_full(patch.crop), (patch.crop, 0)).1 += patch.count()
+  for patch in planted.sorted_by(patch => unicode.name_key(patch.crop)) {
+    by_crop.get_or_insert(unicode.name_key(patch.crop), (patch.crop, 0)).1 += patch.count()
   }
 
   var out: List<Text> = ["", "Plants to raise or buy"]

@@ -50,15 +50,15 @@ const usual_crops: List<Crop> = [
 // entered them. Last comes the search itself as a new crop, unless there's one of that name.
 pub fn matching(search: Str, patches: [Patch]) -> List<Crop> {
   name = unicode.trim(search)
-  wanted = unicode.fold_full(name)
+  wanted = unicode.name_key(name)
   var found = Map<Text, Crop>()
   for crop in patches.reversed().map(as_grown) + usual_crops {
-    key = unicode.fold_full(crop.name)
+    key = unicode.name_key(crop.name)
     if key.contains(wanted) and not found.has(key) { found[key] = crop }
   }
 
   var crops = found.values()
-  crops.sort_by(crop => unicode.fold_full(crop.name) != wanted)
+  crops.sort_by(crop => unicode.name_key(crop.name) != wanted)
   if not name.is_empty() and not found.has(wanted) { crops.push(usual(name, :other, 30, 30, 12)) }
   crops
 }
