@@ -34,6 +34,18 @@ fn red_ground(app: App) -> List<(Int, Int)> {
   ground_in(app, [palette.too_recent, palette.under_hand(palette.too_recent)])
 }
 
+// Returns the corner of each square that has this mark, which shows even without colors.
+fn ground_marked(app: App, mark: Char) -> List<(Int, Int)> {
+  var frame = Frame.new((60, 16)), corners = List<(Int, Int)>()
+  draw(edit frame, app)
+  cells = frame.runs().flat_map(runs => runs.flat_map(run => run.text.char_list()))
+  for at, corner in corners_in_sight(app) {
+    if cells[at * 2..at * 2 + 2].has(mark) { corners.push(corner) }
+  }
+
+  corners
+}
+
 fn beans() -> Patch {
   crop("Beans", :legume, "2026-05-15", "2026-09-30", area(200, 20, 40, 40))
 }
@@ -139,6 +151,14 @@ test "a carried patch doesn't hide the red in a square that it only shares" {
   var driver = Driver(garden_with([next_door, Patch { ..peas(), area: area(0, 0, 50, 50) }]))
   expect not driver.press("\r--").contains("Beans grew here")
   expect red_ground(driver.app) == [(0, 0)]
+}
+
+test "red ground has its mark under a close-sown patch, and where it's taken" {
+  dense = Patch { ..peas(), spacing: patch.Spacing { across: 3, down: 15 } }
+  kale = crop("Kale", :brassica, "2027-04-01", "2027-12-01", beans().area)
+  var driver = Driver(garden_with([beans(), dense, kale]))
+  _ = driver.press("\r{"l".repeat(each(10, 0))}")
+  expect ground_marked(driver.app, '!') == [(200, 20), (220, 20), (200, 40), (220, 40)]
 }
 
 test "zooming leaves the red on the same soil" {
