@@ -226,5 +226,10 @@ test "the red squares are those that a plain reading of the rule gives" (
     expect red_ground(shown) == corners_in_sight(shown).filter(((x, y)) => {
       too_recent.any(other => share_soil(other.area, area(x, y, scale, scale)))
     })
+
+    // No warning is told by its color alone.
+    expect ground_marked(shown, '!') == red_ground(shown)
+    expect ground_marked(shown, '?')
+      == ground_in(shown, [palette.too_soon, palette.under_hand(palette.too_soon)])
   }
 }
