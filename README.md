@@ -28,7 +28,7 @@ It's best in a terminal of at least 80 by 24 with 256 colors. `?` lists the keys
 |-|-|
 | red `!` | A relative grew here too recently. It's a warning, so you may still plant. `R` sets each family's rest. |
 | amber `?` | A relative is planned here too soon afterward. |
-| hatched `//` | Another crop has this ground on one of the patch's days. |
+| hatched `//` | Another crop has this ground on one of the patch's days. With a warning too, it's `/!` or `/?`. |
 
 Each plant gets a whole plot of its spacing, so a patch of 100 × 60 cm at 30 cm holds 3 × 2 plants.
 The built-in crops and rests are only starting points, and the list offers your own figures once

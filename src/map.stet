@@ -27,7 +27,7 @@ fn draw_patches(edit frame: Frame, app: App) {
   for patch in app.garden().plantings.patches {
     if patch.stay.includes(app.day) {
       style = palette.of_family(patch.family)
-      draw_plants(edit frame, app, patch, squares_of(app, patch.area), ' ', style)
+      draw_plants(edit frame, app, patch, squares_of(app, patch.area), none, style)
       draw_name(edit frame, app, patch, style)
     }
   }
@@ -92,15 +92,15 @@ fn draw_carrying(edit frame: Frame, app: App, carried: Carried) {
     squares = squares_of(app, other.area)
     fill(edit frame, squares, "//", palette.taken)
     draw_name(edit frame, app, other, palette.taken)
-    for (warned, _, style) in warnings {
-      fill(edit frame, squares.shared_with(warned), "//", style)
+    for (warned, mark, style) in warnings {
+      fill(edit frame, squares.shared_with(warned), "/{mark}", style)
     }
   }
 
   is_blocked = app.garden().refusal(patch, carried.original) is not none
   held = if is_blocked { palette.blocked } else { palette.held }
   covered = squares_of(app, patch.area)
-  draw_plants(edit frame, app, patch, covered, ' ', held)
+  draw_plants(edit frame, app, patch, covered, none, held)
   if warnings.all(warning => warning.0.shared_with(covered).is_empty()) {
     draw_name(edit frame, app, patch, held)
   }
@@ -158,13 +158,13 @@ fn draw_beds(edit frame: Frame, app: App) {
 }
 
 // Draws these squares of a patch, with a dot wherever a plant stands. The left and bottom edges are
-// marked, to tell it from a relative next to it.
+// marked, to tell it from a relative next to it. A warning's mark shows in every square.
 fn draw_plants(
   edit frame: Frame,
   app: App,
   patch: Patch,
   squares: Squares,
-  filler: Char,
+  warning: Char?,
   style: Style,
 ) {
   scale = app.scale()
@@ -176,11 +176,17 @@ fn draw_plants(
   for row in max(squares.top, 0)..min(squares.bottom, frame.rows) {
     is_plant_row = has_plant(top + row * scale * 2, scale * 2, patch.spacing.down, patch.rows())
     row_style = Style { ..style, underline: row == whole.bottom - 1 }
-    for column in max(squares.left * 2, 0)..min(squares.right * 2, frame.columns) {
-      is_plant = is_plant_row
-        and has_plant(left + column * scale, scale, patch.spacing.across, patch.columns())
-      glyph = if is_plant { '•' } else if column == whole.left * 2 { '▏' } else { filler }
-      frame.put(column, row, "{glyph}", row_style)
+    for square in max(squares.left, 0)..min(squares.right, frame.columns.ceil_div(2)) {
+      var glyphs = ""
+      for column in square * 2..square * 2 + 2 {
+        is_plant = is_plant_row
+          and has_plant(left + column * scale, scale, patch.spacing.across, patch.columns())
+        is_edge = column == whole.left * 2
+        glyphs.push_char(if is_plant { '•' } else if is_edge { '▏' } else { warning else ' ' })
+      }
+
+      if warning is some(mark) and not glyphs.contains("{mark}") { glyphs = "•{mark}" }
+      frame.put(square * 2, row, glyphs, row_style)
     }
   }
 }
