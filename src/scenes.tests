@@ -67,6 +67,16 @@ test "whatever is typed, the file has the garden that's on the screen" (choices:
   scenarios.run(main.main, autostart: false, () => expect_each_saved(typed))
 }
 
+test "t goes to today in a window that was left open overnight" with scenarios {
+  scenarios.run(main.main, autostart: false, () => {
+    app = open_garden()
+    press(app, "", "1 Mar 2027")
+    scenarios.wait(24h)
+    press(app, "t", "2 Mar 2027")
+    app.signal(:kill)
+  })
+}
+
 test "a second copy can't open the same garden" with scenarios {
   scenarios.run(main.main, autostart: false, () => {
     first = open_garden()
