@@ -56,6 +56,17 @@ test "every year is there next time, and an undo is saved too" {
   expect main() == 0 and saved_crops() == ["Peas", "Peas", "Lettuce"]
 }
 
+test "what's planted today has her own date, however long the window has been open" (hours: u8) {
+  run_as_written()
+  Env.vars["TZ"] = "JST-9"
+  delay = 1h * Int(hours) + 1s
+  expected = time.date(Clock.now() + delay + 9h)
+  Stdin.after(delay, "t{first_planting}q")
+  expect main() == 0
+  expect storage.load("my-garden") is some(saved)
+    and saved.plantings.patches[0].stay.first == expected
+}
+
 test "a redo is saved, after its undo has been" {
   run_as_written()
   Stdin.after(1s, first_planting)
