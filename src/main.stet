@@ -7,7 +7,7 @@ import screen_io { ScreenIo }
 import system
 import terminal
 import time { Date, Year }
-import zone
+import zone { Zone }
 import extra/term_ui as ui
 import ./app { App }
 import ./calendar
@@ -47,10 +47,7 @@ fn load(folder: Path) -> Garden? {
   storage.load(folder) catch e { fail Failure { message: "can't read the garden: {e}" } }
 }
 
-fn today() -> Date {
-  local = zone.local(system.time_zone()) catch e { fail Failure { message: "{e}" } }
-  local.to_local(Clock.now()).date
-}
+fn today(local: Zone) -> Date { local.to_local(Clock.now()).date }
 
 fn State.save_changes(edit self, folder: Path) {
   // A revision counts as saved only once its garden has been written.
@@ -88,10 +85,11 @@ fn write_calendar(folder: Path, edit state: App) {
 }
 
 // Takes over the terminal, runs the view until it ends, and then puts the terminal back.
-fn run_on_screen(folder: Path, edit state: State) -> ui.Ending {
+fn run_on_screen(folder: Path, local: Zone, edit state: State) -> ui.Ending {
   options = ui.Options { uses_mouse: false, uses_alt: false }
   (ending, received) = terminal.full_screen(time_to_stop, screen => with ScreenIo = screen.io() {
     ui.run(edit state, options, (edit draft, edit provider) => with ui.View = edit provider {
+      draft.app.today = today(local)
       view.show(edit draft.app)
       draft.autosave(folder)
       write_calendar(folder, edit draft.app)
@@ -108,7 +106,7 @@ fn run_on_screen(folder: Path, edit state: State) -> ui.Ending {
 fn plan(folder: Path) -> ui.Ending {
   // However the screen was left, the last changes are saved, or else it's a failure.
   claim if succeeds {
-    after run_on_screen(_, _) returned _ { State.save_changes returned _ }
+    after run_on_screen(_, _, _) returned _ { State.save_changes returned _ }
   }
 
   io.make_folders(folder) catch e { fail Failure { message: "can't make the folder: {e}" } }
@@ -122,8 +120,9 @@ fn plan(folder: Path) -> ui.Ending {
     fail Failure { message: "can't lock the folder: {e}" }
   }
 
-  var state = State { app: App(load(folder) else Garden {}, today()) }
-  ending = run_on_screen(folder, edit state)
+  local = zone.local(system.time_zone()) catch e { fail Failure { message: "{e}" } }
+  var state = State { app: App(load(folder) else Garden {}, today(local)) }
+  ending = run_on_screen(folder, local, edit state)
   state.save_changes(folder) catch e {
     Console.print(storage.to_text(state.app.garden()))
     fail Failure { message: "can't save the garden, so its garden.json is printed above: {e}" }
