@@ -60,8 +60,9 @@ Each item says where its proof stops. None of them rules out a panic.
 - **Saving.** The garden is never saved unless loading it succeeded first, and loading makes do
   without a garden only if the file is missing. Every change, undo and redo gives the garden a new
   revision number, and a save marks that number as saved only once the garden has been written. Once
-  the screen is left, the program saves an unmarked revision, or else fails. That nothing else
-  touches those numbers is only tested, as are saving at each key, retrying, and reading it back.
+  the screen is left, the program saves an unmarked revision, or else fails. Given one folder,
+  loading and saving use the same file. That they're given the same folder is only tested, as are
+  saving at each key, retrying, reading it back, and that nothing else touches those numbers.
 - **Undo.** Undo and redo each move by one version and lose none, and a change that fails leaves no
   trace.
 - **The calendar.** A year's list of jobs has each planting and clearing of that year once, in order

@@ -5,6 +5,8 @@ import time { Year }
 import ./calendar
 import ./garden { Garden }
 
+fn garden_file(folder: Path) -> Path { "{folder}/garden.json" }
+
 // Returns none if nothing has been saved there yet.
 pub fn load(folder: Path) -> Garden? {
   // A file that's there but can't be read is never taken for an empty garden.
@@ -13,16 +15,20 @@ pub fn load(folder: Path) -> Garden? {
     any json.decode_saved<Garden>(_) returned decoded { identical(decoded, garden) }
   }
 
-  bytes = io.read("{folder}/garden.json") catch io.Error { reason: :missing, .. } { return none }
+  claim before io.read(path, _) { path == garden_file(folder) }
+
+  bytes = io.read(garden_file(folder)) catch io.Error { reason: :missing, .. } { return none }
   json.decode_saved<Garden>(bytes)
 }
 
 pub fn save(folder: Path, garden: Garden) {
   claim if succeeds {
-    any io.save(_, written, durable) returned _ { durable and written == to_text(garden).bytes }
+    any io.save(path, written, durable) returned _ {
+      path == garden_file(folder) and durable and written == to_text(garden).bytes
+    }
   }
 
-  io.save("{folder}/garden.json", to_text(garden))
+  io.save(garden_file(folder), to_text(garden))
 }
 
 pub fn to_text(garden: Garden) -> Text { json.pretty(json.encode(garden)) + "\n" }
