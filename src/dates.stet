@@ -23,19 +23,22 @@ pub fn after(day: Date, step: Step) -> Date? {
   }
 }
 
-fn Step.is_whole_years(self) -> Bool { self is :months(count) and count % 12 == 0 }
-
 // Returns none past either end of the calendar.
 pub fn Stay.shifted(self, step: Step) -> Stay? {
   claim if result is some(moved) { after(@first, step) == moved.first }
 
   // In another year a crop has the same dates. Otherwise it's in the ground for just as long.
   claim if result is some(moved) {
-    if step.is_whole_years() { after(@last, step) == moved.last } else { moved.days() == @days() }
+    if step is :months(_) and moved.first.month == @first.month {
+      after(@last, step) == moved.last
+    } else {
+      moved.days() == @days()
+    }
   }
 
   first = try after(@first, step)
-  last = if step.is_whole_years() { after(@last, step) } else { first.plus_days(@days() - 1) }
+  is_whole_years = step is :months(count) and count % 12 == 0
+  last = if is_whole_years { after(@last, step) } else { first.plus_days(@days() - 1) }
   Stay.of(first, try last)
 }
 
