@@ -231,6 +231,13 @@ test "lettuce follows peas in the same soil" {
   expect driver.patches() == [peas(), Patch { ..lettuce(), stay: stay("2027-07-01", "2027-09-01") }]
 }
 
+test "a follow-on crop doesn't spread past that soil to fit a plant" {
+  narrow = Patch { ..peas(), area: area(0, 0, 60, 60) }
+  var driver = Driver(garden_with([narrow]))
+  expect driver.press("fsquash\r\r\r").contains("Not one whole plant fits")
+  expect driver.patches() == [narrow]
+}
+
 test "a crop is chosen with the arrows, and a new search starts from the top" {
   var driver = Driver(garden_with([]))
   _ = driver.press("p{down.repeat(9)}beans{down}\r\r\r")

@@ -132,6 +132,11 @@ test "the soil view shows each spot's latest family, whatever order they were en
   expect not driver.press("<").contains("ttuce f")
 }
 
+test "the soil view has a crop from its first day" {
+  var driver = Driver(garden_with([peas()]))
+  expect driver.press("vN").contains("~") and not driver.press(",").contains("~")
+}
+
 test "names aren't cut by the cursor, or in the soil view by a later patch" {
   narrow = Patch { ..lettuce(), area: area(0, 0, 40, 100) }
   var driver = Driver(garden_with([peas(), narrow]))

@@ -73,6 +73,19 @@ test "the panel lists what a spot has grown, the latest first" {
   expect not driver.press("L").contains("Last grew")
 }
 
+test "the panel remembers all of the soil under a carried patch, and not just its corner" {
+  var driver = Driver(garden_with([Patch { ..peas(), area: area(80, 60, 100, 60) }, lettuce()]))
+  expect not driver.press("n").contains("Last grew")
+  expect driver.press("\r").contains("Last grew: Pea family")
+}
+
+test "the ruler of months has the crops of the ground under the cursor" {
+  var driver = Driver(garden_with([peas(), lettuce()]))
+  ruler = driver.press("").lines()[2]
+  expect ruler.contains("━Peas━") and ruler.contains("━Lettuce━")
+  expect not driver.press("L").lines()[2].contains("━")
+}
+
 test "a patch that's put off isn't what its own soil last grew" {
   var driver = Driver(garden_with([peas(), lettuce()]))
   expect driver.press("n\r>").contains("Last grew: Pea family")
