@@ -6,6 +6,14 @@
 - **Does red ground forbid planting?** The spec calls it a warning, so it doesn't.
 - **May one crop go in on the day that another comes out?** No. A patch holds its ground on its last
   day too, so the follow-on crop starts the day after.
+- **Should a new bed reach back once last year has been started?** It doesn't, so a bed that's drawn
+  after last year's first crop was entered has to be drawn in that year too. The alternative is to
+  ask since when each bed has been there.
+- **Should crops have a list of their own?** They don't. A crop is offered as its most recently
+  added patch now stands. So clearing that patch early shortens the offer, and correcting the family
+  of an older patch changes neither the offer nor the other patches.
+- **Should undo have a limit?** It has none, and each step keeps a copy of the garden until the
+  program ends. That's about 2 MB a change with 12,000 patches.
 
 ## Rules that must always hold
 1. Two crops never hold the same ground on the same day, and free ground is never refused as taken.
@@ -40,5 +48,7 @@
 - The calendar's totals count the plants that go in during its year, and not those that are already
   in the ground. Names that differ only in case, or in how an accent was typed, are one crop.
 - A crop of the family "Other" gets no warnings, unless that family is given a rest.
+- A relative that's in the ground on one of the carried patch's days shows as taken, and not as red.
+- The soil view labels a crop with the year of its last day, even if that's still to come.
 - A square of the map is red if any part of it is, even where the carried patch has only the other
   part. The panel warns only if the patch itself is on that soil.

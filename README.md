@@ -57,6 +57,8 @@ Each item says where its proof stops. None of them rules out a panic.
   are only tested.
 - **Counts.** A patch's count is its columns times its rows, and those are exactly as many whole
   spacings as fit each way. Showing it is only tested.
+- **Moving dates.** A stay that's moved by whole years keeps its dates, apart from 29 February, and
+  any other keeps its length. That the keys move it, and by how much, is only tested.
 - **Saving.** The garden is never saved unless loading it succeeded first, and loading makes do
   without a garden only if the file is missing. Every change, undo and redo gives the garden a new
   revision number, and a save marks that number as saved only once the garden has been written. Once
@@ -70,14 +72,14 @@ Each item says where its proof stops. None of them rules out a panic.
 
 ## What's only tested or checked
 These are compared with a plain version, on generated gardens or keys:
-- the red squares, at every zoom, with the map scrolled and with patches off its grid
-- which beds each year has
+- the red squares and their marks, at every zoom, with the map scrolled and patches off its grid
+- which beds each year has, and how many patches a change leaves outside them
 - the entries, counts and totals of the printed calendar
 - the saved file, which has to hold the garden as it stands after each action
 
 The rest of the screen and its keys are tested by examples. So is saving, through kills, signals,
 power cuts, a full disk, a damaged file and a second copy of the program, and with 12,000 patches
-over 60 years.
+over 60 years. The families and figures of the built-in crops have only been read over.
 
 That no beds overlap is checked at run time, at each change and as the file is read. A file is also
 checked for two crops on the same ground as it's read.
