@@ -44,6 +44,7 @@ pub fn Beds.were_changed_before(self, year: Year) -> Bool {
 }
 
 // Gives all earlier years the beds of this one.
+// allow(slow-guard): it runs once for a change by hand, on one gardener's beds.
 pub fn Beds.reach_back(edit self, year: Year) {
   claim every any_year: Year {
     @in_year(any_year) == (old self).in_year(max(any_year, year))
