@@ -1,19 +1,7 @@
 # Notes
 
 ## Open questions
-- **How recent is "too recently"?** The spec gives no number. Each family has a rest in whole
-  years, counted from the last day that a relative was in the ground, and the gardener can change it.
-- **Does red ground forbid planting?** The spec calls it a warning, so it doesn't.
-- **May one crop go in on the day that another comes out?** No. A patch holds its ground on its last
-  day too, so the follow-on crop starts the day after.
-- **Should a new bed reach back once last year has been started?** It doesn't, so a bed that's drawn
-  after last year's first crop was entered has to be drawn in that year too. The alternative is to
-  ask since when each bed has been there.
-- **Should crops have a list of their own?** They don't. A crop is offered as its most recently
-  added patch now stands. So clearing that patch early shortens the offer, and correcting the family
-  of an older patch changes neither the offer nor the other patches.
-- **Should undo have a limit?** It has none, and each step keeps a copy of the garden until the
-  program ends. That's about 2 MB a change with 12,000 patches.
+None.
 
 ## Rules that must always hold
 1. Two crops never hold the same ground on the same day, and free ground is never refused as taken.
@@ -29,14 +17,18 @@
 - A patch is put down inside one bed of the year that it's planted, with room for at least one plant.
 - A patch that a redrawn or removed bed leaves behind stays where it is, and can still be edited
   there. The screen says how many patches that change left outside, in any of their years.
-- Ground rests up to and including the anniversary of a relative's last day. After 29 February, it's
-  free again on 1 March. A second sowing of one family in the same season is warned about too.
+- A patch holds its ground on its last day too, so a follow-on crop starts the day after.
+- Each family's rest is in whole years, counted from a relative's last day. Ground rests up to and
+  including the anniversary. After 29 February, it's free again on 1 March. A second sowing of one
+  family in the same season is warned about too.
+- Red ground warns, and doesn't forbid planting.
 - Beds can't overlap. A change to them holds from the calendar's year on, and stops at a later year
   that has changed the same bed or put another on that ground. If nothing was planted or drawn
   before that year, all earlier years get its beds, so that their crops can be filled in. Drawing
-  in year 0 doesn't count.
+  in year 0 doesn't count. Once an earlier year has been started, a new bed doesn't reach back.
 - The ground reaches 10 km each way from the starting point, and the calendar from year 0 to 9999.
-- A garden can be open in only one window. Undo goes back as far as the start of this run.
+- A garden can be open in only one window. Undo has no limit, back to the start of this run.
+- Crops have no list of their own. A crop is offered from its most recently added patch.
 - If a save fails, the screen says so and it's tried again every two seconds. If it still fails at
   the end, the garden's file is printed on standard output.
 - While a patch is carried, the calendar is on its first day, and turning it moves the patch's dates.
