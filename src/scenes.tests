@@ -77,6 +77,23 @@ test "t goes to today in a window that was left open overnight" with scenarios {
   })
 }
 
+test "peas that were cleared early are offered in full after quitting" with scenarios {
+  scenarios.run(main.main, autostart: false, () => {
+    first = open_garden()
+    press(first, "g2027-04-01\rb\rHome\rppeas\r\r\r", "1 Apr – 30 Jun 2027")
+    press(first, "g2027-04-10\rc", "the last day is now 10 Apr 2027")
+    first.type_text("q")
+    expect first.wait_for_exit(1s) == 0
+    expect run_command("plot --print 2027").stdout.contains("10  Clear Peas")
+    second = open_garden()
+    press(second, "g2027-04-11\rppeas\r", "11 Apr – 10 Jul 2027, 91 days")
+    press(second, "\r\r", "Peas: 12 plants.")
+    expect screen(second).contains("! Peas grew here until 10 Apr")
+    second.type_text("q")
+    expect second.wait_for_exit(1s) == 0
+  })
+}
+
 test "a second copy can't open the same garden" with scenarios {
   scenarios.run(main.main, autostart: false, () => {
     first = open_garden()
