@@ -1,6 +1,8 @@
 // These tests type keys, as the gardener would.
+import json
 import ./driver { Driver, down, erase, errands, escape, left, right }
 import ./helpers { area, crop, garden_with, home_bed, lettuce, peas, share_soil, stay }
+import ./storage
 
 test "a bed is drawn, sized and named" {
   var driver = Driver()
@@ -242,6 +244,52 @@ test "a crop is chosen with the arrows, and a new search starts from the top" {
   var driver = Driver(garden_with([]))
   _ = driver.press("p{down.repeat(9)}beans{down}\r\r\r")
   expect driver.patches().map(patch => patch.crop) == ["French beans"]
+}
+
+fn Driver.latest_stay(self) -> Stay { @patches().last()?.stay else panic("nothing is planted") }
+
+// The lengths are few, so that the form is often given the one that the patch already has.
+type Tending =
+  | clear(Few)
+  | enter_length(Few)
+  | cancel_length(Few)
+  | put_off(Few)
+  | copy_to_next_year
+  | turn
+  | respace
+  | reopen
+
+test "an offer has the days from before the first cut, until she enters another length" (
+  tendings: List<Tending>,
+) {
+  lengths = [1, 10, 91]
+  var driver = Driver(garden_with([])), before_cut: Int? = none
+  _ = driver.press("g2027-02-25\rppeas\r\r\r")  // Next year, these dates have a leap day in them.
+  opening: Tending = each(:turn, :clear(1))
+  for tending in [opening] + tendings.first_items(12) {
+    latest = driver.latest_stay()
+    driver.app.go_to(latest.first)
+    match tending {
+      :clear(n) => {
+        driver.app.turn_calendar(:days(lengths[n] - 1))
+        _ = driver.press("c")
+        if lengths[n] < latest.days() and before_cut is none { before_cut = latest.days() }
+      }
+      :enter_length(n) => {
+        _ = driver.press("e{down.repeat(5)}{erase}{lengths[n]}d\r\r")
+        if lengths[n] != latest.days() { before_cut = none }
+      }
+      :cancel_length(n) => _ = driver.press("e{down.repeat(5)}{erase}{lengths[n]}d\r{escape}")
+      :put_off(n) => _ = driver.press("\r{["]", "}", ">"][n]}e\r\r")
+      :copy_to_next_year => _ = driver.press("y>\r")
+      :turn => _ = driver.press("\ro\r")
+      :respace => _ = driver.press("e{down}{down}{erase}8\r\r")
+      :reopen => driver = Driver(json.decode_saved<Garden>(storage.to_text(driver.app.garden())))
+    }
+
+    expect driver.app.hand is :empty
+    expect driver.offer("peas").days == (before_cut else driver.latest_stay().days())
+  }
 }
 
 test "a rest is changed for the chosen family alone, and stops at none" {

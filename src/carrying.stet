@@ -87,6 +87,13 @@ pub fn App.turn_patch(edit self) {
 
 // Makes the calendar's day the patch's last.
 pub fn App.clear_patch(edit self) {
+  // Clearing a patch early never changes what any crop is offered as.
+  spec had = (old self).garden().plantings.patches
+  claim @garden().plantings.patches.size == had.size
+  claim every i in 0..had.size {
+    crops.as_grown(@garden().plantings.patches[i]) == crops.as_grown(had[i])
+  }
+
   (index, patch) = @chosen_patch() else return
   cleared = Patch { ..patch, stay: Stay { first: patch.stay.first, last: @day } }
   if @plant(cleared, index) {

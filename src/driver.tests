@@ -2,6 +2,7 @@
 import extra/term_ui as ui
 import extra/tui { Frame }
 import ./app { App }
+import ./crops { Crop }
 import ./garden { Garden }
 import ./helpers { day }
 import ./view
@@ -27,6 +28,11 @@ pub fn Driver.frame(edit self) -> Frame {
 pub fn Driver.press(edit self, keys: Str) -> Text {
   @session.send_keys(keys, uses_alt: false)
   @frame().text()
+}
+
+// Returns the crop at the top of the list once this name has been typed.
+pub fn Driver.offer(self, name: Str) -> Crop {
+  crops.matching(name, @app.garden().plantings.patches)[0]
 }
 
 // Single keys seldom get anything planted, so some of these are whole errands.
