@@ -12,6 +12,7 @@ None.
 5. No year is lost: what I've planted is there next time, and a file that can't be read is never
    overwritten.
 6. The printed calendar has every planting of its year, once, with the patch's own count.
+7. Clearing a patch early never changes what its crop is offered as.
 
 ## Other rules
 - A patch is put down inside one bed of the year that it's planted, with room for at least one plant.
@@ -29,6 +30,10 @@ None.
 - The ground reaches 10 km each way from the starting point, and the calendar from year 0 to 9999.
 - A garden can be open in only one window. Undo has no limit, back to the start of this run.
 - Crops have no list of their own. A crop is offered from its most recently added patch.
+- A patch that `c` has cut short is offered with the days that it had before the first cut, through
+  quitting, moving, copying and other edits. That ends when it's put down after the form has changed
+  its number of days, by either date, even if a second edit changed them back. All but the offer
+  goes by the real last day. In an older garden, no patch counts as cut short.
 - If a save fails, the screen says so and it's tried again every two seconds. If it still fails at
   the end, the garden's file is printed on standard output.
 - While a patch is carried, the calendar is on its first day, and turning it moves the patch's dates.

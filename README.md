@@ -32,8 +32,9 @@ It's best in a terminal of at least 80 by 24 with 256 colors. `?` lists the keys
 
 Each plant gets a whole plot of its spacing, so a patch of 100 × 60 cm at 30 cm holds 3 × 2 plants.
 The built-in crops and rests are only starting points, and the list offers your own figures once
-you've grown a crop. Beds can be redrawn from one year to the next: earlier years keep their own,
-and the soil keeps its history, which `v` shows.
+you've grown a crop. Clearing a patch early with `c` doesn't shorten that offer, but changing its
+number of days in the form does. Beds can be redrawn from one year to the next: earlier years keep
+their own, and the soil keeps its history, which `v` shows.
 
 ## What's proved
 Each item says where its proof stops. None of them rules out a panic.

@@ -7,7 +7,7 @@ import ./beds { Bed }
 import ./calendar
 import ./camera { Camera }
 import ./crops { Crop }
-import ./dates { Stay, Step }
+import ./dates { Step }
 import ./families { Family, RestYears }
 import ./form { Form }
 import ./garden { Garden }

@@ -1,5 +1,6 @@
 // These tests type keys, as the gardener would.
 import json
+import ./dates { Stay }
 import ./driver { Driver, down, erase, errands, escape, left, right }
 import ./helpers { area, crop, garden_with, home_bed, lettuce, peas, share_soil, stay }
 import ./storage
@@ -175,7 +176,8 @@ test "a patch turns with its rows" {
 test "clearing ends a patch on this day, and deleting forgets it" {
   var driver = Driver(garden_with([peas()]))
   _ = driver.press("c")
-  expect driver.patches() == [Patch { ..peas(), stay: stay("2027-04-01", "2027-05-01") }]
+  expect driver.patches()
+    == [Patch { ..peas(), stay: stay("2027-04-01", "2027-05-01"), days_before_cut: 91 }]
   expect driver.press(".x").contains("Nothing grows here on this day.")
   _ = driver.press(",x")
   expect driver.patches().is_empty()
@@ -189,7 +191,7 @@ test "moving, editing, clearing and deleting touch only the patch under the curs
   (keys, changed) = each(
     ("\rj\r", Patch { ..chosen, area: area(100, 20, 100, 100) }),
     ("e!\r\r", Patch { ..chosen, crop: "Chosen!" }),
-    ("c", Patch { ..chosen, stay: stay("2027-04-01", "2027-05-01") }),
+    ("c", Patch { ..chosen, stay: stay("2027-04-01", "2027-05-01"), days_before_cut: 91 }),
   )
   _ = driver.press("L{keys}")
   expect driver.patches() == [peas(), changed, east, follow_on]
@@ -244,6 +246,32 @@ test "a crop is chosen with the arrows, and a new search starts from the top" {
   var driver = Driver(garden_with([]))
   _ = driver.press("p{down.repeat(9)}beans{down}\r\r\r")
   expect driver.patches().map(patch => patch.crop) == ["French beans"]
+}
+
+test "the days before a cut outlast a second cut, a move, an edit and a copy, but not a new length" {
+  var driver = Driver(garden_with([]))
+  expect driver.press("g2027-04-01\rppeas\r{down.repeat(5)}{erase}10w\r\r").contains("9 Jun 2027")
+  _ = driver.press("g2027-04-20\rcg2027-04-10\rc\rl\re{down}{down}{erase}8\r\r")
+  expect driver.offer("peas").days == 70 and driver.offer("peas").spacing.label() == "8 × 40 cm"
+  _ = driver.press("ylll\r")
+  expect driver.patches()[1].stay == stay("2027-04-01", "2027-04-10")
+  expect driver.offer("peas").days == 70
+  _ = driver.press("e{down.repeat(5)}{erase}2027-05-26\r\r")
+  expect driver.offer("peas").days == 56
+  _ = driver.press("u")
+  expect driver.offer("peas").days == 70
+}
+
+test "new dates in the form end a cut only if they change the number of days" {
+  var driver = Driver(garden_with([peas()]))
+  (last, offered) = each(("10d", 91), ("2027-04-10", 9))
+  _ = driver.press("g2027-04-10\rce{down.repeat(4)}{erase}2027-04-02{down}{erase}{last}\r\r")
+  expect driver.latest_stay().first.day == 2 and driver.offer("peas").days == offered
+}
+
+test "clearing a patch on its last day changes nothing" {
+  var driver = Driver(garden_with([peas()]))
+  expect driver.press("g2027-06-30\rcu").contains("Nothing to undo.")
 }
 
 fn Driver.latest_stay(self) -> Stay { @patches().last()?.stay else panic("nothing is planted") }

@@ -95,8 +95,7 @@ pub fn App.clear_patch(edit self) {
   }
 
   (index, patch) = @chosen_patch() else return
-  cleared = Patch { ..patch, stay: Stay { first: patch.stay.first, last: @day } }
-  if @plant(cleared, index) {
+  if @plant(patch.cleared_on(@day), index) {
     @notice = :done("{patch.crop}: the last day is now {dates.label(@day)}.")
   }
 }

@@ -64,5 +64,10 @@ pub fn matching(search: Str, patches: [Patch]) -> List<Crop> {
 }
 
 pub fn as_grown(patch: Patch) -> Crop {
-  Crop { name: patch.crop, family: patch.family, spacing: patch.spacing, days: patch.stay.days() }
+  Crop {
+    name: patch.crop,
+    family: patch.family,
+    spacing: patch.spacing,
+    days: patch.planned_days(),
+  }
 }

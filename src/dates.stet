@@ -1,6 +1,8 @@
 // Days on the calendar, and how they're written.
 import time { Date, Year }
 
+pub type Days = Int where it >= 1
+
 // The days that a crop is in the ground, including both the first and the last.
 pub data Stay { first: Date, last: Date } where first <= last
 
@@ -11,7 +13,7 @@ pub fn Stay.of(first: Date, last: Date) -> Stay? {
 pub fn Stay.includes(self, day: Date) -> Bool { @first <= day <= @last }
 pub fn Stay.overlaps(self, other: Stay) -> Bool { @first <= other.last and other.first <= @last }
 pub fn Stay.touches_year(self, year: Year) -> Bool { @first.year <= year <= @last.year }
-pub fn Stay.days(self) -> Int { time.days_between(@first, @last) + 1 }
+pub fn Stay.days(self) -> Days { time.days_between(@first, @last) + 1 }
 
 pub type Step = days(Int) | months(Int)
 

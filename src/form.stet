@@ -19,6 +19,8 @@ pub data Form {
   may_grow: Bool = false,
   // The patch that's being edited.
   original: Size? = none,
+  // What the form was filled in from, unless that was a crop's offer.
+  source: Patch? = none,
 }
 
 pub table Mistake | message: Str {
@@ -45,10 +47,20 @@ pub fn Form.for_crop(crop: Crop, first: Date, area: Area, may_grow: Bool) -> For
 
 pub fn Form.of(patch: Patch, original: Size?) -> Form {
   filled = Form.for_crop(crops.as_grown(patch), patch.stay.first, patch.area, may_grow: false)
-  Form { ..filled, last: "{patch.stay.last}", original }
+  Form { ..filled, last: "{patch.stay.last}", original, source: patch }
 }
 
 pub fn Form.patch(self) -> Patch {
+  // A length that she changes is the one that's offered next, and no other edit alters that.
+  claim if succeeds {
+    result.planned_days()
+      == if @source is some(was) and was.stay.days() == result.stay.days() {
+        was.planned_days()
+      } else {
+        result.stay.days()
+      }
+  }
+
   crop = unicode.trim(@crop)
   if crop.is_empty() { fail Mistake.no_crop }
   across = parse_length(@across)
@@ -57,7 +69,9 @@ pub fn Form.patch(self) -> Patch {
   last = parse_last_day(@last.trim(), first) else fail Mistake.bad_last_day
   stay = Stay.of(first, last) else fail Mistake.backwards
   area = if @may_grow { with_room(@area, spacing) } else { @area }
-  Patch { crop, family: @family, spacing, stay, area }
+  keeps_length = @source?.stay.days() == stay.days()
+  days_before_cut = if keeps_length { @source?.days_before_cut } else { none }
+  Patch { crop, family: @family, spacing, stay, area, days_before_cut }
 }
 
 fn parse_length(text: Str) -> Length {

@@ -1,6 +1,6 @@
 // A patch is one crop on one rectangle of ground, for a run of days.
 import time { Date }
-import ./dates { Stay }
+import ./dates { Days, Stay }
 import ./families { Family }
 import ./ground { Area, Length }
 
@@ -12,7 +12,27 @@ pub fn Spacing.label(self) -> Text {
   if @across == @down { "{@across} cm" } else { "{@across} × {@down} cm" }
 }
 
-pub data Patch { crop: Text, family: Family, spacing: Spacing, stay: Stay, area: Area }
+pub data Patch {
+  crop: Text,
+  family: Family,
+  spacing: Spacing,
+  stay: Stay,
+  area: Area,
+  // How long the stay was before it was first cleared early. This is only for the crop's offer.
+  days_before_cut: Days? = none,
+}
+
+pub fn Patch.planned_days(self) -> Days { @days_before_cut else @stay.days() }
+
+// Makes that day the patch's last.
+pub fn Patch.cleared_on(self, day: Date) -> Patch {
+  require @stay.includes(day)
+
+  claim result.stay.first == @stay.first and result.stay.last == day and result.area == @area
+
+  if day == @stay.last { return self }
+  Patch { ..self, stay: Stay { first: @stay.first, last: day }, days_before_cut: @planned_days() }
+}
 
 pub fn Patch.columns(self) -> Size {
   claim every n: Size {
