@@ -320,6 +320,32 @@ test "an offer has the days from before the first cut, until she enters another 
   }
 }
 
+fn with_two_sungolds() -> Driver {
+  var driver = Driver(garden_with([]))
+  _ = driver.press("g2027-05-15\rpTomato Sungold\r\r\rlllpsungold\r{erase}tomato sungold\r\rhhh")
+  expect driver.patches().map(patch => patch.crop) == ["Tomato Sungold", "tomato sungold"]
+  driver
+}
+
+fn Driver.families(self) -> List<Family> { @patches().map(patch => patch.family) }
+
+// The keys that edit a patch's family, and leave the patch in her hand.
+fn change_family(from: Family, to: Family) -> Text {
+  steps = Int(to) - Int(from)
+  "e{down}{if steps < 0 { left.repeat(-steps) } else { right.repeat(steps) }}\r"
+}
+
+test "a family that's given to one patch goes to its crop's other, and one u undoes both" {
+  var driver = with_two_sungolds()
+  screen = driver.press("{change_family(:other, :nightshade)}\r")
+  expect driver.offer("Tomato Sungold").family is :nightshade
+  expect screen.contains("1 other patch changed to the Potato family.")
+  expect driver.press(">pTomato Sungold\r\r").contains("! Tomato Sungold grew here")
+  expect driver.press("jjj").count("! ".repeat(6)) == 3
+  _ = driver.press("{escape}u")
+  expect driver.families() == [:other, :other]
+}
+
 test "a rest is changed for the chosen family alone, and stops at none" {
   var driver = Driver()
   expect driver.press("R{down.repeat(8)}{right}{right}").contains("Pea family          4 years")
