@@ -113,12 +113,7 @@ fn App.put_down_patch(edit self, carried: Carried) {
   claim if not is_allowed { identical(@history, old @history) and @hand == old @hand }
   claim if is_allowed {
     @hand is :empty
-      and @garden().plantings.patches
-        == if carried.original is some(index) {
-          had[..index] + [carried.patch] + had[index + 1..]
-        } else {
-          had + [carried.patch]
-        }
+      and garden.is_put_down(had, @garden().plantings.patches, carried.patch, carried.original)
   }
 
   if not @plant(carried.patch, carried.original) { return }

@@ -1,6 +1,7 @@
 // The whole garden, through all of its years.
 import json { Json }
 import time { Year }
+import unicode
 import ./beds { Bed, Beds }
 import ./families { Family, RestYears }
 import ./patch { Patch }
@@ -78,16 +79,37 @@ pub fn Garden.plant(edit self, patch: Patch, replacing: Size? = none) {
   claim succeeds == may_plant(old self, patch, replacing)
   claim if fails Refusal(reason) { (old self).refusal(patch, replacing) == reason }
 
-  // Nothing changes but this one patch.
+  // Nothing changes but the patches, and those only if it's accepted.
   claim identical(self, Garden { ..old self, plantings: @plantings })
   claim if fails { @plantings.patches == had }
-  claim if succeeds and replacing is none { @plantings.patches == had + [patch] }
-  claim if succeeds and replacing is some(index) {
-    @plantings.patches == had[..index] + [patch] + had[index + 1..]
+  claim if succeeds { is_put_down(had, @plantings.patches, patch, replacing) }
+
+  // No other patch loses a family that she gave it, which would take its warnings away.
+  claim every i in 0..had.size {
+    if replacing != some(i) and had[i].family is not :other { @plantings.patches[i] == had[i] }
   }
 
   if @refusal(patch, replacing) is some(reason) { fail reason }
   @plantings.put(patch, replacing) catch taken { fail Refusal.taken(taken.holder) }
+}
+
+// Whether `now` is `had` with that very patch put down. The others are as they were, except that if
+// it was "Other" and has kept its name, that crop's "Other" patches all have its family.
+pub spec fn is_put_down(had: [Patch], now: [Patch], patch: Patch, replacing: Size?) -> Bool {
+  index = replacing else return now == had + [patch]
+  index < had.size and now.size == had.size and every i in 0..had.size {
+    if i == index {
+      now[i] == patch
+    } else if is_other_of(had[index], patch.crop) and is_other_of(had[i], patch.crop) {
+      now[i] == Patch { ..had[i], family: patch.family }
+    } else {
+      now[i] == had[i]
+    }
+  }
+}
+
+spec fn is_other_of(patch: Patch, crop: Str) -> Bool {
+  patch.family is :other and unicode.name_key(patch.crop) == unicode.name_key(crop)
 }
 
 // Returns the bed that the patch is in, in the year that it's planted.

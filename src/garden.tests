@@ -15,6 +15,34 @@ test "a patch has to be in one bed, with room for a plant, on free ground" {
   expect garden.plantings.patches == [peas(), lettuce()]
 }
 
+// Each name is given with the number of its crop.
+const spellings = [("M\u{e2}che", 0), ("MA\u{302}CHE", 0), ("Mache", 1), ("M\u{e2}che Vit", 2)]
+const some_families: [Family; 4] = [:other, :aster, :other, :legume]
+data Label { name: Few, family: Few }
+
+fn Label.patch(self, year: Int) -> Patch {
+  crop(spellings[@name].0, some_families[@family], "{year}-09-01", "{year}-12-01")
+}
+
+test "an edit from Other gives its family to all that crop's Other patches, and to no more" (
+  labels: [Label; 5],
+  next: Label,
+) {
+  had = List.filled_by(labels.size, i => labels[i].patch(2025 + i))
+  var garden = garden_with(had)
+  index = each(0..labels.size)
+  edited = next.patch(2025 + index)
+  garden.plant(edited, replacing: index)
+  lacks_family = labels.map(label => {
+    spellings[label.name].1 == spellings[next.name].1 and some_families[label.family] is :other
+  })
+
+  for i, now in garden.plantings.patches {
+    family = if lacks_family[index] and lacks_family[i] { edited.family } else { had[i].family }
+    expect now == if i == index { edited } else { Patch { ..had[i], family } }
+  }
+}
+
 test "beds can't overlap, though a bed can be redrawn over itself" {
   var garden = garden_with([])
   shifted = Bed { name: "Shifted", area: area(10, 0, 300, 120) }
