@@ -13,6 +13,8 @@ None.
    overwritten.
 6. The printed calendar has every planting of its year, once, with the patch's own count.
 7. Clearing a patch early never changes what its crop is offered as.
+8. Putting a patch down changes no other patch, except to give a family to the same crop's "Other"
+   patches.
 
 ## Other rules
 - A patch is put down inside one bed of the year that it's planted, with room for at least one plant.
@@ -44,6 +46,8 @@ None.
 - Deleting a patch erases it from the soil's history. Clearing one only ends it early.
 - The calendar's totals count the plants that go in during its year, and not those that are already
   in the ground. Names that differ only in case, or in how an accent was typed, are one crop.
+- A patch whose name is only respelled in those ways has kept its name, so it can give its family to
+  the crop's "Other" patches. One that's renamed gives it to neither the old crop nor the new one.
 - A crop of the family "Other" gets no warnings, unless that family is given a rest.
 - A relative that's in the ground on one of the carried patch's days shows as taken, and not as red.
 - The soil view labels a crop with the year of its last day, even if that's still to come.

@@ -36,6 +36,11 @@ you've grown a crop. Clearing a patch early with `c` doesn't shorten that offer,
 number of days in the form does. Beds can be redrawn from one year to the next: earlier years keep
 their own, and the soil keeps its history, which `v` shows.
 
+If you edit a planted patch from "Other" to a named family, keep its name and put it down, every
+patch of that crop that's still "Other" takes the family too, in every year. The screen says how
+many, and one `u` undoes it all. A patch that already has a named family keeps it, so a wrong family
+has to be corrected one patch at a time. No other edit, new patch or copy changes another patch.
+
 ## What's proved
 Each item says where its proof stops. None of them rules out a panic.
 

@@ -346,6 +346,47 @@ test "a family that's given to one patch goes to its crop's other, and one u und
   expect driver.families() == [:other, :other]
 }
 
+test "a family that's refused or canceled goes to no patch" {
+  var driver = with_two_sungolds()
+  _ = driver.press(change_family(:other, :nightshade))
+  if each(false, true) {
+    expect driver.press("lll\r").contains("That ground is taken")
+  }
+
+  _ = driver.press(escape)
+  expect driver.families() == [:other, :other]
+}
+
+test "a copy, a new patch or a renamed one gives its family to no other" {
+  var driver = with_two_sungolds()
+  start = each("yjjj", "pTomato Sungold\r\rjjj", "e F1\r")
+  screen = driver.press("{start}{change_family(:other, :nightshade)}\r")
+  expect driver.families().count(family => family is :nightshade) == 1
+  expect not screen.contains("other patch")
+}
+
+test "green manure keeps each family that she has named" {
+  var driver = Driver(garden_with([]))
+  sown: List<Family> = [:brassica, :other, :other, :grass]
+  for index, family in sown {
+    keys = change_family(driver.offer("Green manure").family, family)
+    _ = driver.press("g{2024 + index}-09-01\rpGreen manure\r\r{keys}\r")
+  }
+
+  expect driver.families() == sown
+  expect driver.press("<{change_family(:other, :legume)}\r").contains(" 1 other patch changed")
+  expect driver.families() == [:brassica, :legume, :legume, :grass]
+  expect not driver.press("{change_family(:legume, :buckwheat)}\r").contains("other patch")
+  expect driver.families() == [:brassica, :legume, :buckwheat, :grass]
+}
+
+test "the screen counts the patches of earlier and later years, however long their name" {
+  name = "Oca".repeat(30)
+  patches = [2026, 2027, 2028].map(year => crop(name, :other, "{year}-04-01", "{year}-10-01"))
+  var driver = Driver(garden_with(patches))
+  expect driver.press("{change_family(:other, :rose)}\r").contains(" 2 other patches changed")
+}
+
 test "a rest is changed for the chosen family alone, and stops at none" {
   var driver = Driver()
   expect driver.press("R{down.repeat(8)}{right}{right}").contains("Pea family          4 years")

@@ -116,9 +116,19 @@ fn App.put_down_patch(edit self, carried: Carried) {
       and garden.is_put_down(had, @garden().plantings.patches, carried.patch, carried.original)
   }
 
+  former = @history.garden
   if not @plant(carried.patch, carried.original) { return }
   @hand = :empty
-  @notice = :done("{carried.patch.crop}: {carried.patch.count().with_noun("plant", "plants")}.")
+  others = @garden().plantings.count_new_families(former.plantings, carried.original)
+  @notice = :done(put_down_message(carried.patch, others))
+}
+
+// The other patches come first, so that a long name can't push them off the screen.
+fn put_down_message(patch: Patch, others_changed: Size) -> Text {
+  planted = "{patch.crop}: {patch.count().with_noun("plant", "plants")}."
+  if others_changed == 0 { return planted }
+  others = others_changed.with_noun("other patch", "other patches")
+  "{others} changed to the {patch.family.title}. {planted}"
 }
 
 fn App.chosen_patch(edit self) -> (Size, Patch)? {

@@ -90,7 +90,12 @@ pub fn Garden.plant(edit self, patch: Patch, replacing: Size? = none) {
   }
 
   if @refusal(patch, replacing) is some(reason) { fail reason }
+  gives_family = replacing is some(index)
+    and @plantings.patches[index].family is :other
+    and patch.family is not :other
+    and @plantings.patches[index].is_of(patch.crop)
   @plantings.put(patch, replacing) catch taken { fail Refusal.taken(taken.holder) }
+  if gives_family { @plantings.give_family(patch.crop, patch.family) }
 }
 
 // Whether `now` is `had` with that very patch put down. The others are as they were, except that if

@@ -1,5 +1,6 @@
 // A patch is one crop on one rectangle of ground, for a run of days.
 import time { Date }
+import unicode
 import ./dates { Days, Stay }
 import ./families { Family }
 import ./ground { Area, Length }
@@ -22,6 +23,7 @@ pub data Patch {
   days_before_cut: Days? = none,
 }
 
+pub fn Patch.is_of(self, crop: Str) -> Bool { unicode.name_key(@crop) == unicode.name_key(crop) }
 pub fn Patch.planned_days(self) -> Days { @days_before_cut else @stay.days() }
 
 // Makes that day the patch's last.

@@ -1,6 +1,7 @@
 // Every patch of every year. Only this module can change the list, so its rule holds everywhere.
 import json { Json }
 import time { Date }
+import ./families { Family }
 import ./patch { Patch, holds }
 
 pub type Plantings { pub readonly patches: List<Patch> }
@@ -51,6 +52,25 @@ pub fn Plantings.put(edit self, patch: Patch, replacing: Size? = none) {
 
   if @obstacle(patch, replacing) is some(holder) { fail Taken { holder } }
   if replacing is some(index) { @patches[index] = patch } else { @patches.push(patch) }
+}
+
+// Gives the family to each patch of that crop that's still "Other", in every year.
+pub fn Plantings.give_family(edit self, crop: Str, family: Family) {
+  for edit patch in @patches {
+    if patch.family is :other and patch.is_of(crop) { patch.family = family }
+  }
+}
+
+// Counts the former patches, apart from the one at `replaced`, that now have another family.
+pub fn Plantings.count_new_families(self, former: Plantings, replaced: Size?) -> Size {
+  require former.patches.size <= @patches.size
+
+  var count = 0
+  for index, was in former.patches {
+    if replaced != some(index) and @patches[index].family != was.family { count += 1 }
+  }
+
+  count
 }
 
 pub fn Plantings.remove(edit self, index: Size) {
