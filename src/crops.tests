@@ -23,3 +23,31 @@ test "her own crop is found, however its accent was typed" {
 test "there's always something to choose" (search: Text) {
   expect not matching(search, []).is_empty()
 }
+
+// This is from botany, and not from `usual_crops`, which it checks. A new crop has to be added
+// here.
+table true_family(name: Str) -> Str {
+  "Garlic" or "Leeks" or "Onions"         => "Onion family"          // Allium
+  "Beetroot" or "Chard" or "Spinach"      => "Beet family"           // Beta, Spinacia
+  "Lettuce"                               => "Lettuce family"        // Lactuca
+  "Broccoli" or "Brussels sprouts" or "Cabbage" => "Cabbage family"  // Brassica
+  "Cauliflower" or "Kale" or "Turnips"    => "Cabbage family"        // Brassica
+  "Radishes" or "Rocket"                  => "Cabbage family"        // Raphanus, Eruca
+  "Rhubarb"                               => "Buckwheat family"      // Rheum
+  "Carrots" or "Celeriac"                 => "Carrot family"         // Daucus, Apium
+  "Parsnips"                              => "Carrot family"         // Pastinaca
+  "Parsley"                               => "Carrot family"         // Petroselinum
+  "Courgettes" or "Squash" or "Cucumbers" => "Squash family"         // Cucurbita, Cucumis
+  "Sweetcorn"                             => "Grass family"          // Zea
+  "Broad beans" or "Peas"                 => "Pea family"            // Vicia, Pisum
+  "French beans" or "Runner beans"        => "Pea family"            // Phaseolus
+  "Basil"                                 => "Mint family"           // Ocimum
+  "Potatoes" or "Tomatoes" or "Peppers"   => "Potato family"         // Solanum, Capsicum
+  "Strawberries"                          => "Rose family"           // Fragaria
+  else                                    => "not in this table"
+}
+
+test "every built-in crop is offered in its true family" {
+  name = usual_crops[each(0..usual_crops.size)].name
+  expect "{name}: {matching(name, [])[0].family.title}" == "{name}: {true_family(name)}"
+}
