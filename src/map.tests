@@ -61,6 +61,17 @@ test "ground is red only while a relative is carried" {
   expect driver.app.hand is :patch(_) and red_ground(driver.app).is_empty()
 }
 
+test "the bottom line speaks of red ground for turnips after cabbage, and not for carrots" {
+  var driver = Driver(garden_with([]))
+  expect driver.press("g2026-04-01\rpcabbage\r\r\r").contains("1 Apr – 18 Aug 2026")
+  turnips = driver.press(">pturnips\r\r")
+  expect turnips.contains("Cabbage family, 0.6") and turnips.contains("Red ground grew relatives")
+  expect red_ground(driver.app) == [0, 20, 40].flat_map(y => [0, 20, 40].map(x => (x, y)))
+  carrots = driver.press("{escape}pcarrots\r\r")
+  expect red_ground(driver.app).is_empty() and carrots.contains("Calendar keys move its dates.")
+  expect not carrots.contains("Red ground")
+}
+
 test "the same ground is red after its bed is redrawn and renamed" {
   var driver = Driver(garden_with([beans(), peas()]))
   _ = driver.press("BhLLJ\rr{erase}Big bed\rl\r")
