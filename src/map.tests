@@ -231,6 +231,12 @@ test "the red squares are those that a plain reading of the rule gives" (
     other.family == held.family and other.stay.last < held.stay.first <= rested
   })
 
+  // The bottom line tells of red ground wherever that is, unless it has a refusal to give.
+  var driver = Driver(garden)
+  driver.app.hand = :patch(Carried { patch: held, original })
+  expect driver.press("").contains("Red ground")
+    == (not too_recent.is_empty() and garden.refusal(held, original) is none)
+
   for scale in [5, 10, 20, 50, 100] {
     shown = App {
       ..App(garden, held.stay.first),
