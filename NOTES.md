@@ -50,6 +50,8 @@ None.
   the crop's "Other" patches. One that's renamed gives it to neither the old crop nor the new one.
 - A crop of the family "Other" gets no warnings, unless that family is given a rest.
 - A relative that's in the ground on one of the carried patch's days shows as taken, and not as red.
+- The bottom line speaks of red ground only if some is red for the carried patch, anywhere in the
+  garden, even out of sight. If the patch can't be put down, it gives the reason instead.
 - The soil view labels a crop with the year of its last day, even if that's still to come.
 - A square of the map is red if any part of it is, even where the carried patch has only the other
   part. The panel warns only if the patch itself is on that soil.

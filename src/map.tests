@@ -72,6 +72,15 @@ test "the bottom line speaks of red ground for turnips after cabbage, and not fo
   expect not carrots.contains("Red ground")
 }
 
+test "the bottom line speaks of red that's out of sight, and not of amber or a patch's own ground" {
+  var driver = Driver(garden_with([peas()]))
+  expect not driver.press(each("\r>", "y<")).contains("Red ground")
+  var garden = garden_with([peas()])
+  garden.plantings.put(Patch { ..beans(), area: area(5000, 0, 40, 40) })
+  var far = Driver(garden)
+  expect far.press("\r").contains("Red ground") and red_ground(far.app).is_empty()
+}
+
 test "the same ground is red after its bed is redrawn and renamed" {
   var driver = Driver(garden_with([beans(), peas()]))
   _ = driver.press("BhLLJ\rr{erase}Big bed\rl\r")

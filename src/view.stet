@@ -2,7 +2,7 @@
 import zone
 import extra/term_ui as ui
 import extra/tui { Style }
-import ./app { App }
+import ./app { App, Carried }
 import ./dates
 import ./dialogs
 import ./ground { meters }
@@ -53,8 +53,17 @@ fn advice(app: App) -> Text {
       "The family that each spot has grown last, as of this day. v goes back."
     :empty => if app.beds().is_empty() { "Press b to draw a bed." } else { " " }
     :bed(_) => "Patches and the soil's history stay where they are, whatever becomes of a bed."
-    :patch(carried) => app.garden().refusal(carried.patch, carried.original)?.message()
-      else "Red ground grew relatives too recently. Calendar keys move its dates."
+    :patch(carried) => carrying_advice(app, carried)
+  }
+}
+
+fn carrying_advice(app: App, carried: Carried) -> Text {
+  if app.garden().refusal(carried.patch, carried.original) is some(refusal) {
+    refusal.message()
+  } else if app.garden().relatives_of(carried.patch, carried.original).recent.is_empty() {
+    "Calendar keys move its dates."
+  } else {
+    "Red ground grew relatives too recently. Calendar keys move its dates."
   }
 }
 
