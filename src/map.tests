@@ -164,6 +164,12 @@ test "names aren't cut by the cursor, or in the soil view by a later patch" {
   expect driver.press("v>").contains("[]ttPea fa")
 }
 
+test "the soil view shows both the cursor and the family, with the cursor on a patch's corner" {
+  var driver = Driver(garden_with([]))
+  expect driver.press("g2026-04-01\rpcabbage\r\rLLLLL\r").contains("1.6 × 0.6 m")
+  expect driver.press(">v").contains("[]Cabbage family")
+}
+
 test "a square is red if any part of it is" {
   off_grid = Patch { ..beans(), area: area(195, 19, 26, 26) }
   var driver = Driver(garden_with([off_grid, peas()]))
