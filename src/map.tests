@@ -170,6 +170,20 @@ test "the soil view shows both the cursor and the family, with the cursor on a p
   expect driver.press(">v").contains("[]Cabbage family")
 }
 
+test "wherever the cursor is, it never has the first square of a soil label" {
+  wide = Patch { ..peas(), stay: stay("1999-04-01", "1999-06-30"), area: area(0, 0, 200, 100) }
+  scale = each(10, 20, 50)
+  shown = App {
+    ..App(garden_with([wide, lettuce()]), day("2028-01-01")),
+    shows_soil: true,
+    cursor: area(each(-1..=200 / scale) * scale, each(-1..=2) * scale, scale, scale),
+  }
+
+  var frame = Frame.new((60, 16))
+  draw(edit frame, shown)
+  for start in ["[]", "Le", "20", "Pe", "19"] { expect frame.text().count(start) == 1 }
+}
+
 test "a square is red if any part of it is" {
   off_grid = Patch { ..beans(), area: area(195, 19, 26, 26) }
   var driver = Driver(garden_with([off_grid, peas()]))
