@@ -36,6 +36,7 @@ fn draw_patches(edit frame: Frame, app: App) {
 // What's left showing of each patch is labeled with its family, and below that its year.
 fn draw_soil_memory(edit frame: Frame, app: App) {
   patches = app.garden().plantings.patches
+  cursor = squares_of(app, app.cursor)
   var lines_labeled = List.filled(patches.size, 0)
   for row, owners in latest_in_each_square(app, frame.columns.ceil_div(2), frame.rows) {
     var column = 0
@@ -46,7 +47,9 @@ fn draw_soil_memory(edit frame: Frame, app: App) {
         frame.put(column, row, "~ ".repeat(run.size), style)
         labels = ["{patch.family.title} ", "{patch.stay.last.year} "]
         if run.size >= 2 and labels.get(lines_labeled[index]) is some(label) {
-          frame.put(column, row, label.first_bytes(run.size * 2), style)
+          // As a name does, a label makes way for the cursor.
+          indent = if (cursor.left * 2, cursor.top) == (column, row) { 2 } else { 0 }
+          frame.put(column + indent, row, label.first_bytes(run.size * 2 - indent), style)
           lines_labeled[index] += 1
         }
       }

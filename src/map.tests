@@ -148,8 +148,8 @@ test "the soil view shows each spot's latest family, whatever order they were en
   _ = driver.press("v>")
   var frame = Frame.new((60, 16))
   draw(edit frame, driver.app)
-  expect frame.text().contains("ttuce f") and frame.text().count("Pea") == 1
-  expect not driver.press("<").contains("ttuce f")
+  expect frame.text().contains("[]Lettuce ") and frame.text().count("Pea") == 1
+  expect not driver.press("<").contains("Lettuce ")
 }
 
 test "the soil view has a crop from its first day" {
@@ -161,7 +161,7 @@ test "names aren't cut by the cursor, or in the soil view by a later patch" {
   narrow = Patch { ..lettuce(), area: area(0, 0, 40, 100) }
   var driver = Driver(garden_with([peas(), narrow]))
   expect driver.press("").contains("[]Peas")
-  expect driver.press("v>").contains("[]ttPea fa")
+  expect driver.press("v>").contains("[]LePea fa")
 }
 
 test "the soil view shows both the cursor and the family, with the cursor on a patch's corner" {
