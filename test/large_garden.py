@@ -13,7 +13,7 @@ import time
 
 PROGRAM = os.environ["PROGRAM"]
 ROWS, COLUMNS = 60, 200
-CROPS = [("Peas", "legume"), ("Kale", "brassica"), ("Leeks", "allium"), ("Carrots", "carrot")]
+CROPS = [("Peas", "legume"), ("Kale", "brassica"), ("Leeks", "other"), ("Carrots", "carrot")]
 SEASONS = [("03-01", "06-30"), ("07-01", "10-31")]
 
 
@@ -89,6 +89,8 @@ try:
     press(terminal, output, "\r", "Wrote plot/calendar-2039.txt")
     press(terminal, output, "y>" + "lh" * 20, "Red ground grew")
     press(terminal, output, "\r", ": 12 plants.")
+    press(terminal, output, "g2038-04-01\rc", "Leeks: the last day is now 1 Apr 2038.")
+    press(terminal, output, "e\x1b[B\x1b[C\r\r", "2,999 other patches changed to the Onion family.")
     os.write(terminal, b"q")
     deadline = time.monotonic() + 60
     while child.poll() is None and time.monotonic() < deadline:
@@ -100,4 +102,7 @@ finally:
 
 assert "12  in all" in calendar(2040)
 with open("plot/garden.json") as file:
-    assert len(json.load(file)["plantings"]["patches"]) == 12_001
+    saved = json.load(file)["plantings"]["patches"]
+assert len(saved) == 12_001
+assert sum(patch["family"] == "allium" for patch in saved) == 3_000
+assert [patch["days_before_cut"] for patch in saved if "days_before_cut" in patch] == [122]
