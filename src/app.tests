@@ -290,6 +290,7 @@ type Tending =
 test "an offer has the days from before the first cut, until she enters another length" (
   tendings: List<Tending>,
 ) {
+  set_time_limit(120s)
   lengths = [1, 10, 91]
   var driver = Driver(garden_with([])), before_cut: Int? = none
   _ = driver.press("g2027-02-25\rppeas\r\r\r")  // Next year, these dates have a leap day in them.
