@@ -46,9 +46,16 @@ Each item says where its proof stops. None of them rules out a panic.
 
 - **One crop at a time.** Two crops never hold the same ground on the same day. A patch that's put
   down is accepted exactly when it's on free ground, has room for a plant, and is inside a bed or
-  has kept its ground and its year. The garden then gets that very patch, and no other changes. If
-  it's refused, the garden is as it was, and the reason that's found is true. Which patch a key
-  picks up, clears or deletes is only tested.
+  has kept its ground and its year. The garden then gets that very patch. If it's refused, the
+  garden is as it was, and the reason that's found is true. Which patch a key picks up, clears or
+  deletes is only tested.
+- **Giving a family.** When a planted "Other" patch is put down with a named family and the same
+  name, all of that crop's "Other" patches take the family. Putting a patch down changes nothing
+  else about any other patch. The number that the screen gives is only tested.
+- **Offers.** Clearing a patch never changes the name, family, spacing or days that any patch would
+  be offered with. A patch's form keeps those days unless its own number of days is changed, and
+  then gives that number. That the list offers the most recently added patch, and that a cut patch
+  keeps its days when it's moved, copied or saved, are only tested.
 - **Rotation.** The relatives that are found for a patch are exactly the other patches of its family
   that were cleared within the rest before it, or that are planted within the rest after it. The
   rest is the one that you chose for that family, or else its usual one. Of those that share its
@@ -79,13 +86,16 @@ Each item says where its proof stops. None of them rules out a panic.
 ## What's only tested or checked
 These are compared with a plain version, on generated gardens or keys:
 - the red squares and their marks, at every zoom, with the map scrolled and patches off its grid
+- whether the bottom line speaks of red ground
+- the days that a crop is offered with, as its patch is cleared, moved, copied and edited
 - which beds each year has, and how many patches a change leaves outside them
 - the entries, counts and totals of the printed calendar
 - the saved file, which has to hold the garden as it stands after each action
 
 The rest of the screen and its keys are tested by examples. So is saving, through kills, signals,
 power cuts, a full disk, a damaged file and a second copy of the program, and with 12,000 patches
-over 60 years. The families and figures of the built-in crops have only been read over.
+over 60 years. Every built-in crop's family is tested against a separate table. Their spacings and
+lengths have only been read over.
 
 That no beds overlap is checked at run time, at each change and as the file is read. A file is also
 checked for two crops on the same ground as it's read.

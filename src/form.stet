@@ -46,6 +46,8 @@ pub fn Form.for_crop(crop: Crop, first: Date, area: Area, may_grow: Bool) -> For
 }
 
 pub fn Form.of(patch: Patch, original: Size?) -> Form {
+  claim result.source == patch
+
   filled = Form.for_crop(crops.as_grown(patch), patch.stay.first, patch.area, may_grow: false)
   Form { ..filled, last: "{patch.stay.last}", original, source: patch }
 }
