@@ -1,7 +1,10 @@
 # Notes
 
 ## Open questions
-None.
+- Does a cut patch's repeat get the *number* of days from before the cut, or the *dates*? They differ
+  by a day when only one of the two stays has a 29 February. For now it's the number, as in the
+  crop's offer. So garlic from 20 October 2027 is repeated until 12 July 2029 if it was cut short,
+  and until 11 July if it wasn't.
 
 ## Rules that must always hold
 1. Two crops never hold the same ground on the same day, and free ground is never refused as taken.
@@ -15,6 +18,10 @@ None.
 7. Clearing a patch early never changes what its crop is offered as.
 8. Putting a patch down changes no other patch, except to give a family to the same crop's "Other"
    patches.
+9. The plan changes no existing patch or bed, and adds no rotation warning to any patch, old or new,
+   in any year.
+10. I'm told that a patch has no good ground only if it has none, either way round.
+11. Straight after I accept a whole plan, planning that year again finds nothing more to plant.
 
 ## Other rules
 - A patch is put down inside one bed of the year that it's planted, with room for at least one plant.
@@ -35,7 +42,8 @@ None.
 - A patch that `c` has cut short is offered with the days that it had before the first cut, through
   quitting, moving, copying and other edits. That ends when it's put down after the form has changed
   its number of days, by either date, even if a second edit changed them back. All but the offer
-  goes by the real last day. In an older garden, no patch counts as cut short.
+  and the length of a planned repeat goes by the real last day. In an older garden, no patch
+  counts as cut short.
 - If a save fails, the screen says so and it's tried again every two seconds. If it still fails at
   the end, the garden's file is printed on standard output.
 - While a patch is carried, the calendar is on its first day, and turning it moves the patch's dates.
@@ -55,3 +63,22 @@ None.
 - The soil view labels a crop with the year of its last day, even if that's still to come.
 - A square of the map is red if any part of it is, even where the carried patch has only the other
   part. The panel warns only if the patch itself is on that soil.
+- Ground is good for a patch if it's inside one bed of the patch's first year, and none of it is
+  taken, red or amber. A patch on good ground stays. Otherwise it takes the topmost in the garden,
+  and of those the leftmost, to the centimeter. Only if there's none is it turned, and then it takes
+  the topmost, leftmost again, even if its own corner would do.
+- `a` goes by the colors on the map, so it doesn't foresee a family that the carried patch will give
+  to others when it's put down. It moves a patch that's too small for a plant like any other.
+- The plan repeats each patch that was planted the year before, unless it's still in the ground on
+  its new first day, or its repeat would run past the calendar's end.
+- Of the rest, each patch already planted this year stands in for one of the same crop. Pairs nearest
+  in first day are matched first, and then those nearest in square centimeters. In a tie, a patch
+  stands in for a repeat that it's just like, apart from where it is and which way round. Other ties
+  go to the repeat whose original was added first, and repeats that are just alike all count as
+  added with the first of them. Rule 11 depends on both.
+- Repeats choose in turn: most days, then largest area, then the original that was added first.
+- The plan's leftovers are listed by first day too, and rows of one day are in the order that their
+  originals were added. The list stays open when `x` has left out its last row. Enter closes it even
+  if nothing has ground, and that isn't a step to undo.
+- A repeat with no room for a plant can only come from a file that was edited by hand. Enter then
+  plants nothing and says which it is, and the list stays open so that it can be left out.
