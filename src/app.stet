@@ -14,6 +14,7 @@ import ./garden { Garden }
 import ./ground { Area, Direction, Length, Position }
 import ./history { History }
 import ./patch { Patch }
+import ./survey { Survey }
 
 // The sizes that a square of the map can stand for, in centimeters.
 const scales: [Length; 5] = [5, 10, 20, 50, 100]

@@ -85,6 +85,17 @@ pub fn App.turn_patch(edit self) {
   }
 }
 
+pub fn App.find_good_ground(edit self) {
+  :patch(carried) = @hand else return
+  survey = Survey(@garden(), carried.patch.stay.first.year, carried.original)
+  patch = survey.place(carried.patch, @garden().rest(carried.patch.family)) else {
+    @notice = :problem("There's no good ground for this patch, either way round.")
+    return
+  }
+
+  @carry(Carried { ..carried, patch })
+}
+
 // Makes the calendar's day the patch's last.
 pub fn App.clear_patch(edit self) {
   // Clearing a patch early never changes what any crop is offered as.

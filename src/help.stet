@@ -37,6 +37,7 @@ const right_column = [
   ("", "While you carry one"),
   ("Shift-arrow", "resize (or HJKL)"),
   ("o", "turn it"),
+  ("a", "move it to good ground"),
   (", . [ ] < >", "move its dates"),
   ("Enter Esc", "put down, cancel"),
   ("red !", "a relative grew lately"),

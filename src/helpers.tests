@@ -1,6 +1,7 @@
 // Short ways for tests to write values.
 import time { Date }
 import ./beds { Bed }
+import ./crops
 import ./dates { Stay }
 import ./families { Family }
 import ./garden { Garden }
@@ -37,12 +38,27 @@ pub fn lettuce() -> Patch { crop("Lettuce", :aster, "2027-07-01", "2027-08-31") 
 pub fn home_bed() -> Bed { Bed { name: "Home", area: area(0, 0, 300, 120) } }
 
 // A garden with the one bed.
-pub fn garden_with(patches: [Patch]) -> Garden {
+pub fn garden_with(patches: [Patch]) -> Garden { garden_of([home_bed()], patches) }
+
+pub fn garden_of(beds: [Bed], patches: [Patch]) -> Garden {
   var garden = Garden {}
-  garden.change_bed(2027, none, home_bed()) catch _ { panic("there are no other beds") }
+  for bed in beds {
+    garden.change_bed(2027, none, bed) catch _ { panic("{bed.name} can't go there") }
+  }
+
   for patch in patches {
     garden.plant(patch) catch _ { panic("{patch.crop} can't go there") }
   }
 
   garden
 }
+
+// A built-in crop with its own figures.
+pub fn sown(name: Str, first: Str, place: Area) -> Patch {
+  usual = crops.matching(name, [])[0]
+  last = day(first).plus_days(usual.days - 1) else panic("that's past the calendar's end")
+  Patch { ..crop(name, usual.family, first, "{last}", place), spacing: usual.spacing }
+}
+
+pub fn north() -> Bed { Bed { name: "North", area: area(0, 0, 240, 120) } }
+pub fn south() -> Bed { Bed { name: "South", area: area(0, 200, 240, 120) } }

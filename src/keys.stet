@@ -57,6 +57,7 @@ fn press_holding(edit app: App, key: Key) -> Bool {
   match key {
     :enter => app.put_down()
     :char('o') => app.turn_patch()
+    :char('a') => app.find_good_ground()
     :escape => app.hand = :empty
     else => return false
   }

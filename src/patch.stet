@@ -13,6 +13,8 @@ pub fn Spacing.label(self) -> Text {
   if @across == @down { "{@across} cm" } else { "{@across} × {@down} cm" }
 }
 
+pub fn Spacing.turned(self) -> Spacing { Spacing { across: @down, down: @across } }
+
 pub data Patch {
   crop: Text,
   family: Family,
@@ -69,7 +71,7 @@ pub fn Patch.count(self) -> Size {
 // Gives the patch a quarter turn, rows and all. Returns none if that would take it out of range.
 pub fn Patch.turned(self) -> Patch? {
   area = try Area.of(@area.left, @area.top, @area.left + @area.height(), @area.top + @area.width())
-  Patch { ..self, area, spacing: Spacing { across: @spacing.down, down: @spacing.across } }
+  Patch { ..self, area, spacing: @spacing.turned() }
 }
 
 pub fn Patch.clashes_with(self, other: Patch) -> Bool {

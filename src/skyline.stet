@@ -1,8 +1,9 @@
 // Keeps track of how far down a search of a bed has been pushed, in each of its columns. A column
 // is a place across the bed, and its top is the first place down it that hasn't been ruled out.
 //
-// A bed with a long past has thousands of columns, so they're kept in bands. A band that's ruled out
-// from side to side takes one step, and the others are short enough for a few vector instructions.
+// A bed with a long past has thousands of columns, so they're kept in bands. A band that's ruled
+// out from side to side takes one step, and the others are short enough for a few vector
+// instructions.
 import ./ground { Position }
 
 const band_size = 64
@@ -20,7 +21,10 @@ pub fn Skyline.new(lefts: [Position], top: Position) -> Skyline {
     var band = Band { lefts: [0; band_size], tops: [i32(top); band_size] }
 
     // The last band is filled up with copies of the last column.
-    for i in 0..band_size { band.lefts[i] = i32(lefts[min(at * band_size + i, lefts.size - 1)]) }
+    for i in 0..band_size {
+      band.lefts[i] = i32(lefts[min(at * band_size + i, lefts.size - 1)])
+    }
+
     band
   })
 
