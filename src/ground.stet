@@ -22,6 +22,7 @@ pub fn Area.of(left: Int, top: Int, right: Int, bottom: Int) -> Area? {
 
 pub fn Area.width(self) -> Length { @right - @left }
 pub fn Area.height(self) -> Length { @bottom - @top }
+pub fn Area.size(self) -> Size { @width() * @height() }
 pub fn Area.size_label(self) -> Text { "{meters(@width())} × {meters(@height())} m" }
 
 pub fn Area.overlaps(self, other: Area) -> Bool {
