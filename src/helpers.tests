@@ -60,5 +60,9 @@ pub fn sown(name: Str, first: Str, place: Area) -> Patch {
   Patch { ..crop(name, usual.family, first, "{last}", place), spacing: usual.spacing }
 }
 
+pub fn square(name: Str, first: Str, left: Int, top: Int) -> Patch {
+  sown(name, first, area(left, top, 120, 120))
+}
+
 pub fn north() -> Bed { Bed { name: "North", area: area(0, 0, 240, 120) } }
 pub fn south() -> Bed { Bed { name: "South", area: area(0, 200, 240, 120) } }
