@@ -1,5 +1,5 @@
 // The state of the interface, and what the gardener can do to it. There are no ports here.
-part bed_drawing, carrying
+part bed_drawing, carrying, planning
 
 import time { Date }
 import unicode
@@ -14,6 +14,7 @@ import ./garden { Garden }
 import ./ground { Area, Direction, Length, Position }
 import ./history { History }
 import ./patch { Patch }
+import ./plan { Plan }
 import ./survey { Survey }
 
 // The sizes that a square of the map can stand for, in centimeters.
@@ -31,6 +32,7 @@ pub type Dialog =
   | patch_form(Form)
   | rests(selected: Size)
   | calendar(lines: Frozen<List<Text>>)
+  | plan(Reviewing)
 
 pub data Naming { bed: Bed, typed: Text }
 

@@ -7,6 +7,7 @@ import ./families { Family }
 import ./form { Form }
 import ./help
 import ./palette
+import ./plan_list
 
 const muted = Style { dim: true }
 
@@ -20,6 +21,7 @@ pub fn show(edit app: App) {
     :patch_form(_) => patch_form(edit app)
     :rests(selected) => rests(edit app, selected)
     :calendar(lines) => calendar(edit app, copy lines)
+    :plan(_) => plan_list.show(edit app)
   }
 }
 

@@ -33,6 +33,7 @@ const right_column = [
   ("e", "edit"),
   ("c", "make this its last day"),
   ("x", "delete, history and all"),
+  ("A", "plan this year from last"),
   ("R", "each family's rest"),
   ("", "While you carry one"),
   ("Shift-arrow", "resize (or HJKL)"),

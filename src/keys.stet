@@ -39,6 +39,7 @@ fn press_empty_handed(edit app: App, key: Key) -> Bool {
     :char('y') => app.pick_up_copy()
     :char('c') => app.clear_patch()
     :char('x') | :delete => app.delete_patch()
+    :char('A') => app.open_plan()
     :char('b') => app.start_bed()
     :char('B') => app.redraw_bed()
     :char('r') => app.ask_bed_name()

@@ -29,9 +29,8 @@ pub fn Plan.without(self, index: Size, garden: Garden) -> Plan {
 
 fn draft(garden: Garden, year: Year, wanted: [Patch]) -> Plan {
   var survey = Survey(garden, year), rows = wanted.map(repeat => Row { repeat, planned: none })
-  turns = List
-    .filled_by(wanted.size, index => index)
-    .sorted_by(index => (-wanted[index].stay.days(), -wanted[index].area.size(), index))
+  var turns = List.filled_by(wanted.size, index => index)
+  turns.sort_by(index => (-wanted[index].stay.days(), -wanted[index].area.size(), index))
   for index in turns {
     planned = survey.place(wanted[index], garden.rest(wanted[index].family)) else continue
     survey.add(planned)
@@ -47,9 +46,8 @@ pub fn Plan.count_leftovers(self) -> Size { @rows.count(row => row.planned is no
 // Returns the indexes of the rows as they're shown: the leftovers first, and each kind by first
 // day.
 pub fn Plan.listed(self) -> List<Size> {
-  List<Size>
-    .filled_by(@rows.size, index => index)
-    .sorted_by(index => (@rows[index].planned is not none, @rows[index].repeat.stay.first))
+  indexes = List<Size>.filled_by(@rows.size, index => index)
+  indexes.sorted_by(index => (@rows[index].planned is not none, @rows[index].repeat.stay.first))
 }
 
 // Only a patch with no room for a plant is refused, and that takes a file that was edited by hand.

@@ -56,7 +56,8 @@ fn expect_each_saved(typed: [Text]) {
 }
 
 test "each kind of change is saved at once, and so are its undo and redo" with scenarios {
-  change = each("\rl\r", "y>\r", "c", "x", "JJb\r\r", "BL\r", "rA\r", "X", "R{right}{escape}")
+  change =
+    each("\rl\r", "y>\r", "c", "x", "JJb\r\r", "BL\r", "rA\r", "X", "R{right}{escape}", ">A\r")
   scenarios.run(main.main, autostart: false, () => expect_each_saved([change, "u", "U", "u"]))
 }
 
