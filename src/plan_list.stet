@@ -5,6 +5,7 @@ import ./app { App }
 import ./garden { Garden }
 import ./plan { Plan, Row }
 
+const hint = "↑ ↓ choose · Enter plants · x leaves out · y picks up · Esc cancels"
 const warning = Style { color: :yellow, bold: true }
 
 const columns = [
@@ -28,8 +29,10 @@ pub fn show(edit app: App) {
 
     // The list covers the bottom line.
     if app.notice is :problem(text) { ui.label(text, style: warning) }
-    ui.label("↑ ↓ choose · Enter plants · Esc cancels", style: Style { dim: true })
+    ui.label(hint, style: Style { dim: true })
     if ui.is_pressed(:enter) { app.accept_plan(plan) }
+    if ui.is_pressed(:char('x')) { app.leave_out(reviewing) }
+    if ui.is_pressed(:char('y')) { app.pick_up_planned(reviewing) }
     if ui.is_pressed(:escape) { (app.dialog, app.notice) = (:closed, :quiet) }
   })
 }

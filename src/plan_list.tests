@@ -71,6 +71,45 @@ test "if none has ground, Enter changes nothing and isn't a step to undo" {
   expect driver.press("u").contains("Nothing to undo.") and driver.patches() == crowded()
 }
 
+test "y hands her a leftover on last year's ground, and she can plant it though it's red" {
+  var driver = in_2028(crowded())
+  screen = driver.press("A\rAy")
+  expect screen.contains("Fri 1 Sep 2028") and screen.contains("! Turnips grew here")
+  expect driver.patches().size == 3
+  _ = driver.press("\r")
+  expect driver.patches()[3..] == [square("Turnips", "2028-09-01", 0, 0)]
+}
+
+test "y hands her any other row on its planned ground, and plants nothing" {
+  var driver = in_2028(crowded())
+  _ = driver.press("A{down}y")
+  expect driver.patches() == crowded()
+  _ = driver.press("\r")
+  expect driver.patches() == crowded() + [sown("Cabbage", "2028-04-01", south().area)]
+}
+
+test "x leaves the cabbage out, so that the turnips get its ground" {
+  var driver = in_2028(crowded())
+  expect rows(driver.press("A{down}x")) == ["Turnips 1 Sep – 2 Nov 2028 32 plants South"]
+  expect driver.press("\r").contains("1 patch planted, 0 left over.")
+  expect driver.patches() == crowded() + [square("Turnips", "2028-09-01", 0, 200)]
+  expect rows(driver.press("A")) == ["Cabbage 1 Apr – 18 Aug 2028 10 plants ! Leftover"]
+}
+
+test "what x left out is forgotten when the list closes" {
+  var driver = in_2028(crowded())
+  whole = driver.press("A")
+  expect driver.press("{down}x{each("", "y")}{escape}A") == whole
+}
+
+test "the list stays open once it's empty, so one x too many deletes no patch" {
+  patches = crowded() + [square("Peas", "2028-04-01", 0, 0)]
+  var driver = in_2028(patches)
+  expect driver.press("A{down}xxxy").contains("0 with good ground, 0 without")
+  _ = driver.press(each("\r", escape))
+  expect driver.app.dialog is :closed and driver.app.hand is :empty and driver.patches() == patches
+}
+
 test "carrots are turned to fill the bed at the side" {
   side = Bed { name: "Side", area: area(300, 0, 120, 240) }
   var driver = in_2028([sown("Carrots", "2027-04-01", north().area)], [north(), side])
@@ -107,7 +146,7 @@ test "a long list scrolls, and long names leave the dates and counts whole" {
 test "the list can be drawn on a screen of any size" (width: u8, height: u8) {
   var driver = in_2028(crowded())
   driver.session.resize((Int(width), Int(height)))
-  _ = driver.press("A{down}")
+  _ = driver.press("A{down}x")
 }
 
 fn with_seedless() -> Driver {
@@ -119,10 +158,12 @@ fn with_seedless() -> Driver {
   Driver(garden)
 }
 
-test "a patch from the file that has no room for a plant is named, and nothing is planted" {
+test "a patch from the file that has no room for a plant is named, and can be left out" {
   var driver = with_seedless()
   expect driver.press(">A\r").contains("Squash: Not one whole plant fits")
   expect driver.app.dialog is :plan(_) and driver.patches().size == 2
+  expect not driver.press("{down}x").contains("Squash")
+  expect driver.press("\r").contains("1 patch planted")
 }
 
 test "the help has both keys" {

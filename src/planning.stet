@@ -4,6 +4,9 @@ part of app
 // `selected` is a position in `plan.listed()`.
 pub data Reviewing { plan: Plan, selected: Size = 0 }
 
+// Returns none once every row has been left out.
+fn Reviewing.chosen(self) -> Size? { @plan.listed().get(@selected) }
+
 pub fn App.open_plan(edit self) {
   plan = Plan(@garden(), @day.year)
   if plan.rows.is_empty() {
@@ -22,4 +25,17 @@ pub fn App.accept_plan(edit self, plan: Plan) {
   planted = plan.patches().size.with_noun("patch", "patches")
   @dialog = :closed
   @notice = :done("{planted} planted, {plan.count_leftovers()} left over.")
+}
+
+// The choice stays at the same place in the list.
+pub fn App.leave_out(edit self, reviewing: Reviewing) {
+  index = reviewing.chosen() else return
+  @dialog = :plan(Reviewing { ..reviewing, plan: reviewing.plan.without(index, @garden()) })
+  @notice = :quiet
+}
+
+pub fn App.pick_up_planned(edit self, reviewing: Reviewing) {
+  index = reviewing.chosen() else return
+  (@dialog, @notice) = (:closed, :quiet)
+  @carry(Carried { patch: reviewing.plan.rows[index].patch(), original: none })
 }
