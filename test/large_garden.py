@@ -1,24 +1,12 @@
 #!/usr/bin/env python3
 """Runs the built program on a lifetime's garden: 60 years of 200 patches in 50 beds."""
-import fcntl
 import json
-import os
-import pty
-import re
-import select
-import struct
 import subprocess
-import termios
-import time
 
-PROGRAM = os.environ["PROGRAM"]
-ROWS, COLUMNS = 60, 200
+from window import PROGRAM, area, open_garden, save_garden
+
 CROPS = [("Peas", "legume"), ("Kale", "brassica"), ("Leeks", "other"), ("Carrots", "carrot")]
 SEASONS = [("03-01", "06-30"), ("07-01", "10-31")]
-
-
-def area(left, top, width, height):
-    return {"left": left, "top": top, "right": left + width, "bottom": top + height}
 
 
 def write_garden():
@@ -37,37 +25,11 @@ def write_garden():
                         "stay": {"first": f"{year}-{first}", "last": f"{year}-{last}"},
                         "area": area(x + offset, y, 120, 120),
                     })
-    os.mkdir("plot")
-    with open("plot/garden.json", "w") as file:
-        layouts = [{"since": 0, "beds": beds}]
-        json.dump({"beds": {"layouts": layouts}, "plantings": {"patches": patches}}, file)
+    save_garden("plot", beds, patches)
 
 
 def calendar(year):
     return subprocess.check_output([PROGRAM, "plot", "--print", str(year)], text=True)
-
-
-def screen(output):
-    """Returns the text that this output leaves on a terminal. Only changed cells are sent."""
-    cells, row, column = {}, 1, 1
-    pattern = r"\x1b\[(\d+);(\d+)H|\x1b\[[^a-zA-Z]*[a-zA-Z]|([^\x00-\x1f])"
-    for to_row, to_column, char in re.findall(pattern, output.decode(errors="replace")):
-        if to_row:
-            row, column = int(to_row), int(to_column)
-        elif char:
-            cells[row, column] = char
-            column += 1
-    return "\n".join(
-        "".join(cells.get((y + 1, x + 1), " ") for x in range(COLUMNS)) for y in range(ROWS))
-
-
-def press(terminal, output, keys, expected):
-    """Types the keys, and reads until the screen shows the expected text."""
-    os.write(terminal, keys.encode())
-    while expected not in screen(output):
-        assert select.select([terminal], [], [], 60)[0], f"no {expected} in\n{screen(output)}"
-        while select.select([terminal], [], [], 0.02)[0]:
-            output.extend(os.read(terminal, 1 << 16))
 
 
 write_garden()
@@ -76,29 +38,16 @@ write_garden()
 assert calendar(2039).count("12 plants (4 × 3)") == 200
 assert "2,400  in all" in calendar(2039)
 
-terminal, device = pty.openpty()
-fcntl.ioctl(device, termios.TIOCSWINSZ, struct.pack("HHHH", ROWS, COLUMNS, 0, 0))
-environment = {**os.environ, "TERM": "xterm-256color"}
-child = subprocess.Popen(
-    [PROGRAM, "plot"], stdin=device, stdout=device, env=environment, start_new_session=True)
-output = bytearray()
-try:
-    press(terminal, output, "", "Kitchen Garden")
-    press(terminal, output, "g2039-04-01\rv", "has grown last")
-    press(terminal, output, "vP", "Planting calendar for 2039")
-    press(terminal, output, "\r", "Wrote plot/calendar-2039.txt")
-    press(terminal, output, "y>" + "lh" * 20, "Red ground grew")
-    press(terminal, output, "\r", ": 12 plants.")
-    press(terminal, output, "g2038-04-01\rc", "Leeks: the last day is now 1 Apr 2038.")
-    press(terminal, output, "e\x1b[B\x1b[C\r\r", "2,999 other patches changed to the Onion family.")
-    os.write(terminal, b"q")
-    deadline = time.monotonic() + 60
-    while child.poll() is None and time.monotonic() < deadline:
-        if select.select([terminal], [], [], 0.1)[0]:
-            os.read(terminal, 1 << 16)
-    assert child.poll() == 0
-finally:
-    child.kill()
+with open_garden("plot") as press:
+    press("g2039-04-01\rv", "has grown last")
+    press("vP", "Planting calendar for 2039")
+    press("\r", "Wrote plot/calendar-2039.txt")
+    press(">A", "Plan for 2040")
+    press("\ru<", "1 Apr 2039")
+    press("y>" + "lh" * 20, "Red ground grew")
+    press("\r", ": 12 plants.")
+    press("g2038-04-01\rc", "Leeks: the last day is now 1 Apr 2038.")
+    press("e\x1b[B\x1b[C\r\r", "2,999 other patches changed to the Onion family.")
 
 assert "12  in all" in calendar(2040)
 with open("plot/garden.json") as file:
