@@ -15,7 +15,7 @@ import ./ground { Area, Direction, Length, Position }
 import ./history { History }
 import ./patch { Patch }
 import ./plan { Plan }
-import ./survey { Survey }
+import ./survey { Survey, is_either_way, is_on_good_ground, is_preferred }
 
 // The sizes that a square of the map can stand for, in centimeters.
 const scales: [Length; 5] = [5, 10, 20, 50, 100]

@@ -86,6 +86,27 @@ pub fn App.turn_patch(edit self) {
 }
 
 pub fn App.find_good_ground(edit self) {
+  claim identical(@history, old @history)
+  claim if old @hand is :patch(was) {
+    @hand is :patch(now) and now.original == was.original and is_either_way(now.patch, was.patch)
+  }
+
+  // If it has any good ground, it ends up on the best, and she isn't told that there's none.
+  claim every other: Patch {
+    if old @hand is :patch(was)
+        and is_either_way(other, was.patch)
+        and is_on_good_ground(@garden(), other, was.original) {
+      @hand is :patch(now)
+        and is_on_good_ground(@garden(), now.patch, was.original)
+        and (now == was or (other != was.patch and is_preferred(now.patch, other, was.patch)))
+        and @notice == old @notice
+    }
+  }
+
+  claim if @hand is :patch(now) and not is_on_good_ground(@garden(), now.patch, now.original) {
+    @hand == old @hand and @notice is :problem(_)
+  }
+
   :patch(carried) = @hand else return
   survey = Survey(@garden(), carried.patch.stay.first.year, carried.original)
   patch = survey.place(carried.patch, @garden().rest(carried.patch.family)) else {

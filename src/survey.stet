@@ -3,9 +3,9 @@ import time { Year }
 import ./families { RestYears }
 import ./garden { Garden }
 import ./ground { Area, Length }
-import ./patch { Patch }
-import ./room { Room }
-import ./rotation { is_resting }
+import ./patch { Patch, Spacing }
+import ./room { Room, is_no_later }
+import ./rotation { comes_too_soon, is_resting }
 
 // One year's beds, each with the patches of every year that have some of its soil. They're sorted
 // into beds once, since a plan looks for ground many times.
@@ -13,13 +13,36 @@ pub type Survey { plots: List<Plot> }
 
 data Plot { bed: Area, patches: List<Patch> }
 
+pub spec fn Survey.is_good(self, patch: Patch, rest: RestYears) -> Bool {
+  any plot in @plots { plot.is_good(patch, rest) }
+}
+
+spec fn Plot.is_good(self, patch: Patch, rest: RestYears) -> Bool {
+  @bed.contains(patch.area) and every other in @patches { get_along(patch, other, rest) }
+}
+
 // The patch at `lifted` is in her hand, so it's in nobody's way.
 pub fn Survey.new(garden: Garden, year: Year, lifted: Size? = none) -> Survey {
+  claim every patch: Patch {
+    if patch.stay.first.year == year {
+      result.is_good(patch, garden.rest(patch.family)) == is_on_good_ground(garden, patch, lifted)
+    }
+  }
+
   var survey = Survey {
     plots: garden.beds.in_year(year).map(bed => Plot { bed: bed.area, patches: [] }),
   }
 
   for index, patch in garden.plantings.patches {
+    invariant every other: Patch {
+      survey.is_good(other, garden.rest(other.family))
+        == (garden.beds.in_year(year).any(bed => bed.area.contains(other.area))
+          and every i in 0..index {
+            lifted == some(i)
+              or get_along(other, garden.plantings.patches[i], garden.rest(other.family))
+          })
+    }
+
     if lifted != some(index) { survey.add(patch) }
   }
 
@@ -28,6 +51,12 @@ pub fn Survey.new(garden: Garden, year: Year, lifted: Size? = none) -> Survey {
 
 // Counts the patch as planted.
 pub fn Survey.add(edit self, patch: Patch) {
+  claim every other: Patch {
+    every rest: RestYears {
+      @is_good(other, rest) == ((old self).is_good(other, rest) and get_along(other, patch, rest))
+    }
+  }
+
   for edit plot in @plots {
     if plot.bed.overlaps(patch.area) { plot.patches.push(patch) }
   }
@@ -36,6 +65,14 @@ pub fn Survey.add(edit self, patch: Patch) {
 // Returns the patch on good ground, or none if it has none either way round. `rest` is its
 // family's.
 pub fn Survey.place(self, patch: Patch, rest: RestYears) -> Patch? {
+  claim if @is_good(patch, rest) { result == patch }
+  claim if result is some(placed) { @is_good(placed, rest) and is_either_way(placed, patch) }
+  claim every other: Patch {
+    if is_either_way(other, patch) and @is_good(other, rest) {
+      result is some(placed) and (placed == patch or is_preferred(placed, other, patch))
+    }
+  }
+
   rooms = @plots.map(plot => plot.room_for(patch, rest))
   if rooms.any(room => room.fits(patch.area)) { return patch }
   (width, height) = (patch.area.width(), patch.area.height())
@@ -46,8 +83,20 @@ pub fn Survey.place(self, patch: Patch, rest: RestYears) -> Patch? {
 }
 
 fn Plot.room_for(self, patch: Patch, rest: RestYears) -> Room {
+  claim every other: Patch {
+    if other.stay == patch.stay and other.family == patch.family {
+      result.fits(other.area) == @is_good(other, rest)
+    }
+  }
+
   var obstacles = List<Area>()
-  for other in @patches {
+  for at, other in @patches {
+    invariant every area: Area {
+      obstacles.has(area) == any passed in @patches[..at] {
+        passed.area == area and spoils_ground(passed, patch, rest)
+      }
+    }
+
     if spoils_ground(other, patch, rest) { obstacles.push(other.area) }
   }
 
@@ -63,5 +112,59 @@ fn spoils_ground(other: Patch, patch: Patch, rest: RestYears) -> Bool {
 }
 
 fn first_gap(rooms: [Room], width: Length, height: Length) -> Area? {
+  claim if result is some(gap) {
+    gap.width() == width and gap.height() == height and any room in rooms { room.fits(gap) }
+  }
+
+  claim every other: Area {
+    if other.width() == width
+        and other.height() == height
+        and any room in rooms { room.fits(other) } {
+      result is some(gap) and is_no_later(gap, other)
+    }
+  }
+
   rooms.filter_map(room => room.first_gap(width, height)).min_by(gap => (gap.top, gap.left))
+}
+
+pub spec fn is_on_good_ground(garden: Garden, patch: Patch, lifted: Size?) -> Bool {
+  patches = garden.plantings.patches
+  garden.beds.in_year(patch.stay.first.year).any(bed => bed.area.contains(patch.area))
+    and every i in 0..patches.size {
+      lifted == some(i) or get_along(patch, patches[i], garden.rest(patch.family))
+    }
+}
+
+// Whether neither is in the other's way, or gives it a rotation warning.
+pub spec fn get_along(one: Patch, other: Patch, rest: RestYears) -> Bool {
+  not one.clashes_with(other)
+    and not (one.area.overlaps(other.area)
+      and (comes_too_soon(one, other, rest) or comes_too_soon(other, one, rest)))
+}
+
+// Whether `placed` is the same patch, apart from where it is and which way round.
+pub spec fn is_either_way(placed: Patch, patch: Patch) -> Bool {
+  is_moved(placed, patch) or is_turned(placed, patch)
+}
+
+spec fn is_moved(placed: Patch, patch: Patch) -> Bool {
+  placed == Patch { ..patch, area: placed.area }
+    and placed.area.width() == patch.area.width()
+    and placed.area.height() == patch.area.height()
+}
+
+spec fn is_turned(placed: Patch, patch: Patch) -> Bool {
+  spacing = Spacing { across: patch.spacing.down, down: patch.spacing.across }
+  placed == Patch { ..patch, area: placed.area, spacing }
+    and placed.area.width() == patch.area.height()
+    and placed.area.height() == patch.area.width()
+}
+
+// Of two places for a patch, one that doesn't turn it comes first, and then the topmost, leftmost.
+pub spec fn is_preferred(one: Patch, other: Patch, patch: Patch) -> Bool {
+  if is_moved(one, patch) == is_moved(other, patch) {
+    is_no_later(one.area, other.area)
+  } else {
+    is_moved(one, patch)
+  }
 }
