@@ -8,6 +8,8 @@ import ./patch { Patch }
 
 // Returns the repeats on their old ground, in the order that their originals were added.
 pub fn due(patches: [Patch], year: Year) -> List<Patch> {
+  claim every repeat in result { repeat.stay.first.year == year }
+
   repeats = patches.filter(patch => patch.stay.first.year == year - 1).filter_map(repeat_of)
   without_stand_ins(repeats, patches.filter(patch => patch.stay.first.year == year))
 }
@@ -48,6 +50,8 @@ data Pair { planted: Size, repeat: Size, rank: (Int, Int, Bool, Size) }
 // leftover's place, and be planned a second time. So a patch prefers a repeat that it's just like,
 // and repeats that are alike share one rank, which is the position of the first of them.
 fn without_stand_ins(repeats: [Patch], planted: [Patch]) -> List<Patch> {
+  claim every repeat in result { repeats.has(repeat) }
+
   wanted = repeats.map(likeness)
   first_alike = wanted.map(one => wanted.find(one) else panic("it's like itself"))
   var pairs = List<Pair>()
