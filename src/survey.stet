@@ -7,8 +7,8 @@ import ./patch { Patch, Spacing }
 import ./room { Room, is_no_later }
 import ./rotation { comes_too_soon, is_resting }
 
-// One year's beds, each with the patches of every year that have some of its soil. They're sorted
-// into beds once, since a plan looks for ground many times.
+// One year's beds, each with the patches that have some of its soil and could still matter that
+// year. They're sorted into beds once, since a plan looks for ground many times.
 pub type Survey { plots: List<Plot> }
 
 data Plot { bed: Area, patches: List<Patch> }
@@ -35,15 +35,17 @@ pub fn Survey.new(garden: Garden, year: Year, lifted: Size? = none) -> Survey {
 
   for index, patch in garden.plantings.patches {
     invariant every other: Patch {
-      survey.is_good(other, garden.rest(other.family))
-        == (garden.beds.in_year(year).any(bed => bed.area.contains(other.area))
-          and every i in 0..index {
-            lifted == some(i)
-              or get_along(other, garden.plantings.patches[i], garden.rest(other.family))
-          })
+      other.stay.first.year != year
+        or survey.is_good(other, garden.rest(other.family))
+          == (garden.beds.in_year(year).any(bed => bed.area.contains(other.area))
+            and every i in 0..index {
+              lifted == some(i)
+                or get_along(other, garden.plantings.patches[i], garden.rest(other.family))
+            })
     }
 
-    if lifted != some(index) { survey.add(patch) }
+    has_rested = patch.stay.last.year + garden.rest(patch.family) < year
+    if lifted != some(index) and not has_rested { survey.add(patch) }
   }
 
   survey

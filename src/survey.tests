@@ -42,6 +42,14 @@ test "a finds the same centimeter at any zoom, and the map follows" {
   expect driver.held().area == area(5003, -7001, 60, 60)
 }
 
+test "a keeps off a relative's ground up to the last day of its rest, and no longer" {
+  garden = garden_with([crop("Beans", :legume, "2027-10-01", "2028-01-01")])
+  (first, left) = each(("2030-01-01", 100), ("2030-01-02", 0))
+  var driver = carrying(garden, crop("Peas", :legume, first, "2030-06-30"))
+  _ = driver.press("a")
+  expect driver.held().area == area(left, 0, 100, 100)
+}
+
 test "a patch that's picked up isn't in its own way, but it's in its copy's" {
   var driver = Driver(garden_with([peas()]))
   _ = driver.press("\rka\r")

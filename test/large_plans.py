@@ -1,8 +1,8 @@
 #!/usr/bin/env python3
-"""Times A and a on 60 years of 200 patches, laid out in the ways that make the most work.
+"""Times A and a on 60 years of 200 patches, laid out in ways that make a lot of work.
 
-Every patch is one crop, on ground of its own, and its family rests for 99 years. So every pair has
-to be weighed for a stand-in, and all 12,000 patches are in the way of every repeat.
+Every patch is one crop, so every pair has to be weighed for a stand-in. Each has ground of its own,
+so with a rest of 99 years all 12,000 are in the way of every repeat.
 """
 import random
 import time
@@ -13,7 +13,7 @@ from window import area, open_garden, save_garden
 SECONDS = 5
 
 
-def write_garden(folder, beds, corners):
+def write_garden(folder, beds, corners, width=100, rest=99):
     """Puts a patch near each corner, so that their edges seldom line up and no gap holds another."""
     rng = random.Random(1)
     rng.shuffle(corners)
@@ -22,18 +22,18 @@ def write_garden(folder, beds, corners):
         "family": "brassica",
         "spacing": {"across": 25, "down": 35},
         "stay": {"first": f"{1980 + n // 200}-04-01", "last": f"{1980 + n // 200}-10-01"},
-        "area": area(x + rng.randrange(25), y + rng.randrange(25), 100 + n % 9, 90 + n % 7),
+        "area": area(x + rng.randrange(25), y + rng.randrange(25), width + n % 9, 90 + n % 7),
     } for n, (x, y) in enumerate(corners)]
     named = [{"name": f"Bed {n}", "area": bed} for n, bed in enumerate(beds)]
-    save_garden(folder, named, patches, rests=[["brassica", 99]])
+    save_garden(folder, named, patches, rests=[["brassica", rest]])
 
 
 def grid(columns, rows, left=0, top=0):
     return [(left + x * 150, top + y * 150) for y in range(rows) for x in range(columns)]
 
 
-def check(folder, beds, corners, with_ground):
-    write_garden(folder, beds, corners)
+def check(folder, beds, corners, with_ground, **options):
+    write_garden(folder, beds, corners, **options)
     with open_garden(folder) as press:
         def timed(keys, expected):
             start = time.monotonic()
@@ -63,3 +63,7 @@ check("many", [area(x, y, 1500, 900) for x, y in origins],
 check("deep", [area(0, 0, 120 * 150, 1_000_000)], grid(120, 100), 200)
 check("vast", [area(-1_000_000, -1_000_000, 2_000_000, 2_000_000)],
       grid(12_000, 1, -1_000_000, -1_000_000), 200)
+
+# A field of long rows has been redrawn as 200 beds, and every row crosses them all.
+check("crossed", [area(x * 150, -900_000, 80, 1_800_000) for x in range(200)],
+      grid(1, 12_000, 0, -900_000), 0, width=200 * 150, rest=1)
