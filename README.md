@@ -3,7 +3,8 @@
 A full-screen terminal program for laying out vegetable patches by date. Draw your beds, and place
 patches of crops, each with a spacing, a plant family and its days in the ground. Turn the calendar
 to see them appear and clear. While you carry a patch, ground that grew its relatives too recently
-turns red. Every year is saved as you go, and any year can be printed as a planting calendar.
+turns red. Each new year can be drafted from the last. Every year is saved as you go, and any year
+can be printed as a planting calendar.
 
 ## Running it
 
@@ -21,7 +22,8 @@ It's best in a terminal of at least 80 by 24 with 256 colors. `?` lists the keys
    and `]` turn the weeks, to watch one follow the other.
 5. `>` goes to next year. Start some `broad beans` with `p`, and the peas' ground is red. Esc drops
    them.
-6. `<` goes back, `P` shows the planting calendar, and Enter writes it to
+6. `A` drafts this year from the last, and Enter plants the peas and lettuce on fresh ground.
+7. `<` goes back, `P` shows the planting calendar, and Enter writes it to
    my-garden/calendar-2027.txt. `q` quits.
 
 | Ground under a carried patch | Means |
@@ -40,6 +42,28 @@ If you edit a planted patch from "Other" to a named family, keep its name and pu
 patch of that crop that's still "Other" takes the family too, in every year. The screen says how
 many, and one `u` undoes it all. A patch that already has a named family keeps it, so a wrong family
 has to be corrected one patch at a time. No other edit, new patch or copy changes another patch.
+
+## Planning a new year
+Ground is *good* for a patch if it's inside one bed, and none of it is taken, red or amber. While
+you carry a patch, `a` moves it to the topmost good ground in the garden, and of that the leftmost.
+A patch that's already on good ground stays, and one is turned only if nothing else will do.
+
+With empty hands, `A` drafts the calendar's year from the patches planted the year before. It skips
+those that are still in the ground, and one of a crop for each patch of it that you've already
+planted this year. A patch that `c` cut short gets its full days back. The repeats choose good
+ground in turn, those with most days first, and then the largest. One that finds none is a leftover.
+A list shows the draft before anything changes:
+
+| Key | In the list |
+|-|-|
+| Enter | Plants all that have ground. One `u` undoes it all. |
+| `x` | Leaves the chosen row out, and the others choose again. |
+| `y` | Plants nothing, and hands you the chosen patch to shrink or place yourself. |
+| Esc | Changes nothing. |
+
+With 12,000 patches, 200 a year, both keys were timed at under half a second, in beds up to the size
+of the whole ground. A patch is weighed once for each bed that it reaches into, though. So `A` took
+8 seconds when all of them were still resting and each lay across 50 beds that were drawn later.
 
 ## What's proved
 Each item says where its proof stops. None of them rules out a panic.
@@ -62,6 +86,17 @@ Each item says where its proof stops. None of them rules out a panic.
   soil, the one that's picked for a warning is the last to be cleared, or the first to follow. At
   any zoom, an area's squares on the map are exactly those that have some of it. Painting those
   squares red, and wording the warning, are only tested.
+- **Good ground.** If a carried patch has any good ground, either way round, `a` leaves it on some
+  and doesn't say that there's none. One that's on good ground stays. Any other gets the topmost,
+  leftmost, and is turned only if it has to be. Its size and dates never change, and nor does the
+  garden. With no good ground, it stays and there's a notice. The notice's words, and that the map
+  follows, are only tested.
+- **The plan.** Each patch of a draft is its repeat, moved or turned, on ground that's good with the
+  rest of the draft planted. So it neither gets nor gives a rotation warning, in any year. With them
+  planted, a leftover has no good ground either way round. That all holds after `x` too. Planting a
+  draft, if it's accepted, adds just those patches, and changes no other patch, bed or rest. Which
+  patches are repeated and on what dates, the order that they choose in, which good ground each
+  takes, that planning again finds nothing more, and the list and its keys are only tested.
 - **Beds.** No change to the beds alters a patch, a rest or the relatives that are found. Once an
   earlier year has a crop, or a change to the beds on record, all earlier years keep their beds. In
   the list of each year's beds, a change is refused only for an overlap, is made exactly in the year
@@ -88,9 +123,13 @@ These are compared with a plain version, on generated gardens or keys:
 - the red squares and their marks, at every zoom, with the map scrolled and patches off its grid
 - whether the bottom line speaks of red ground
 - the days that a crop is offered with, as its patch is cleared, moved, copied and edited
+- the ground that each repeat of a plan chooses, with any row left out
 - which beds each year has, and how many patches a change leaves outside them
 - the entries, counts and totals of the printed calendar
 - the saved file, which has to hold the garden as it stands after each action
+
+That an accepted plan leaves nothing more to plant is tested on generated gardens, and on ties
+between the patches that stand in for repeats.
 
 The rest of the screen and its keys are tested by examples. So is saving, through kills, signals,
 power cuts, a full disk, a damaged file and a second copy of the program, and with 12,000 patches

@@ -21,7 +21,7 @@ pub data Patch {
   spacing: Spacing,
   stay: Stay,
   area: Area,
-  // How long the stay was before it was first cleared early. This is only for the crop's offer.
+  // How long the stay was before it was first cleared early. This is only for offers and repeats.
   days_before_cut: Days? = none,
 }
 
