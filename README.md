@@ -62,8 +62,10 @@ A list shows the draft before anything changes:
 | Esc | Changes nothing. |
 
 With 12,000 patches, 200 a year, both keys were timed at under half a second, in beds up to the size
-of the whole ground. A patch is weighed once for each bed that it reaches into, though. So `A` took
-8 seconds when all of them were still resting and each lay across 50 beds that were drawn later.
+of the whole ground. A patch is weighed once for each bed that it reaches into, though, so `A` can
+take over a second if all of them lie across many beds that were drawn later. With a rest of 99
+years, it took 0.6 seconds for 5 beds, 2 for 10 and 11 for 50. With a rest of 4 years, it took 0.4
+seconds for 50 beds and 3 for 200.
 
 ## What's proved
 Each item says where its proof stops. None of them rules out a panic.
