@@ -1,10 +1,13 @@
 # Notes
 
 ## Open questions
-- Does a cut patch's repeat get the *number* of days from before the cut, or the *dates*? They differ
-  by a day when only one of the two stays has a 29 February. For now it's the number, as in the
-  crop's offer. So garlic from 20 October 2027 is repeated until 12 July 2029 if it was cut short,
-  and until 11 July if it wasn't.
+- What should `w` do when the extra week, or a follow-on crop's new dates, would run into a patch
+  that isn't moving, such as one that starts three days after the peas end? The ticket says that no
+  other patch changes, and rule 1 forbids the overlap. For now nothing changes, and the screen names
+  the patch that's in the way.
+- Should a late patch's repeat keep its exact number of days across 29 February? `w` changes only
+  dates, so for now it's repeated on its new dates, like any patch that isn't cut short. Garlic from
+  20 October 2027 that `w` keeps until 18 July has 273 days, and its repeat, until 18 July 2029, 272.
 
 ## Rules that must always hold
 1. Two crops never hold the same ground on the same day, and free ground is never refused as taken.
@@ -22,6 +25,8 @@
    in any year.
 10. I'm told that a patch has no good ground only if it has none, either way round.
 11. Straight after I accept a whole plan, planning that year again finds nothing more to plant.
+12. `w` changes only dates, and every follow-on crop keeps its number of days.
+13. One `u` undoes all that one `w` did.
 
 ## Other rules
 - A patch is put down inside one bed of the year that it's planted, with room for at least one plant.
@@ -41,9 +46,14 @@
 - Crops have no list of their own. A crop is offered from its most recently added patch.
 - A patch that `c` has cut short is offered with the days that it had before the first cut, through
   quitting, moving, copying and other edits. That ends when it's put down after the form has changed
-  its number of days, by either date, even if a second edit changed them back. All but the offer
-  and the length of a planned repeat goes by the real last day. In an older garden, no patch
-  counts as cut short.
+  its number of days, by either date, even if a second edit changed them back. It also ends once `w`
+  has made it at least that long again. All but the offer and the length of a planned repeat goes by
+  the real last day. In an older garden, no patch counts as cut short.
+- A cut patch's repeat gets its number of days back, and not its dates. So garlic from 20 October
+  2027 is repeated until 12 July 2029 if it was cut short, and until 11 July if it wasn't.
+- `w` finds follow-on crops by the dates from before it's pressed. One that was cut short stays so.
+- `w` asks for a bed only when a follow-on crop's first day moves into a new year. A last day may
+  run on into a year with no bed, and a patch that a bed left behind can move within its year.
 - If a save fails, the screen says so and it's tried again every two seconds. If it still fails at
   the end, the garden's file is printed on standard output.
 - While a patch is carried, the calendar is on its first day, and turning it moves the patch's dates.
