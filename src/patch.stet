@@ -38,6 +38,13 @@ pub fn Patch.cleared_on(self, day: Date) -> Patch {
   Patch { ..self, stay: Stay { first: @stay.first, last: day }, days_before_cut: @planned_days() }
 }
 
+// Makes the last day later. Returns none past the end of the calendar.
+pub fn Patch.kept_longer(self, by: Days) -> Patch? {
+  stay = Stay { first: @stay.first, last: try @stay.last.plus_days(by) }
+  is_still_short = stay.days() < @planned_days()
+  Patch { ..self, stay, days_before_cut: if is_still_short { @days_before_cut } else { none } }
+}
+
 pub fn Patch.columns(self) -> Size {
   claim every n: Size {
     (n <= result) == (@area.left + n * @spacing.across <= @area.right)

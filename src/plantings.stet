@@ -54,6 +54,20 @@ pub fn Plantings.put(edit self, patch: Patch, replacing: Size? = none) {
   if replacing is some(index) { @patches[index] = patch } else { @patches.push(patch) }
 }
 
+// Replaces all of the patches at once, so that one can take days that another is giving up.
+pub fn Plantings.replace_all(edit self, take patches: List<Patch>) {
+  require patches.size == @patches.size
+
+  for index, patch in patches {
+    if patch == @patches[index] { continue }
+    for at, other in patches {
+      if at != index and patch.clashes_with(other) { fail Taken { holder: other } }
+    }
+  }
+
+  @patches = patches
+}
+
 // Gives the family to each patch of that crop that's still "Other", in every year.
 pub fn Plantings.give_family(edit self, crop: Str, family: Family) {
   for edit patch in @patches {
