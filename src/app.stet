@@ -13,6 +13,7 @@ import ./form { Form }
 import ./garden { Garden }
 import ./ground { Area, Direction, Length, Position }
 import ./history { History }
+import ./late
 import ./patch { Patch }
 import ./plan { Plan }
 import ./survey { Survey, is_either_way, is_on_good_ground, is_preferred }

@@ -1,4 +1,4 @@
-// Picking patches up, putting them down and clearing them.
+// Picking patches up, putting them down, and changing when they're cleared.
 part of app
 
 // The patch at `original` stays in the garden until this one is put down in its place.
@@ -130,6 +130,21 @@ pub fn App.clear_patch(edit self) {
   if @plant(patch.cleared_on(@day), index) {
     @notice = :done("{patch.crop}: the last day is now {dates.label(@day)}.")
   }
+}
+
+// The notice leaves the crop's name to the panel, since a long one would push the rest off the
+// screen.
+pub fn App.give_week(edit self) {
+  (index, _) = @chosen_patch() else return
+  var count = 0
+  @history.change((edit draft) => count = late.give_week(edit draft, index)) catch obstacle {
+    @notice = :problem(obstacle.message())
+    return
+  }
+
+  last = dates.label(@garden().plantings.patches[index].stay.last)
+  moved = count.with_noun("follow-on crop", "follow-on crops")
+  @notice = :done("Another week: the last day is now {last}. {moved} moved.")
 }
 
 pub fn App.delete_patch(edit self) {

@@ -37,7 +37,7 @@ pub fn Driver.offer(self, name: Str) -> Crop {
 
 // Single keys seldom get anything planted, so some of these are whole errands.
 pub fn errands() -> List<Text> {
-  keys = "hjkllHJKL+-.,][}\{<>nNt\r\r\rycxoebBXuUvRP?pfaA".char_list().map(key => "{key}")
+  keys = "hjkllHJKL+-.,][}\{<>nNt\r\r\rycwxoebBXuUvRP?pfaA".char_list().map(key => "{key}")
   planting: List<Text> = ["ppeas\r\r\r", "fkale\r\r\r", "y>\r", ">A\r", "\r]]\r"]
   others: List<Text> = [escape, escape, down, left, "rA\r", "BlL\r", "g9999-12-31\r", "g0\r"]
   keys + planting + others

@@ -32,6 +32,7 @@ const right_column = [
   ("Enter y", "pick up, pick up a copy"),
   ("e", "edit"),
   ("c", "make this its last day"),
+  ("w", "give it another week"),
   ("x", "delete, history and all"),
   ("A", "plan this year from last"),
   ("R", "each family's rest"),

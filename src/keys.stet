@@ -38,6 +38,7 @@ fn press_empty_handed(edit app: App, key: Key) -> Bool {
     :char('f') => app.start_follow_on()
     :char('y') => app.pick_up_copy()
     :char('c') => app.clear_patch()
+    :char('w') => app.give_week()
     :char('x') | :delete => app.delete_patch()
     :char('A') => app.open_plan()
     :char('b') => app.start_bed()

@@ -2,7 +2,7 @@
 import extra/tui
 import server/scenarios { HostProcess, becomes_true, read_file, run_command, start_command }
 import ./driver { Driver, errands, escape, right }
-import ./helpers { crop, day, garden_with, lettuce, peas }
+import ./helpers { crop, day, garden_of, garden_with, lettuce, north, peas, square }
 import ./main
 import ./storage
 
@@ -57,7 +57,7 @@ fn expect_each_saved(typed: [Text]) {
 
 test "each kind of change is saved at once, and so are its undo and redo" with scenarios {
   change =
-    each("\rl\r", "y>\r", "c", "x", "JJb\r\r", "BL\r", "rA\r", "X", "R{right}{escape}", ">A\r")
+    each("\rl\r", "y>\r", "c", "w", "x", "JJb\r\r", "BL\r", "rA\r", "X", "R{right}{escape}", ">A\r")
   scenarios.run(main.main, autostart: false, () => expect_each_saved([change, "u", "U", "u"]))
 }
 
@@ -90,6 +90,24 @@ test "peas that were cleared early are offered in full after quitting" with scen
     press(second, "g2027-04-11\rppeas\r", "11 Apr – 10 Jul 2027, 91 days")
     press(second, "\r\r", "Peas: 12 plants.")
     expect screen(second).contains("! Peas grew here until 10 Apr")
+    second.type_text("q")
+    expect second.wait_for_exit(1s) == 0
+  })
+}
+
+test "the dates that w gave, and that u took back, are there after quitting" with scenarios {
+  scenarios.run(main.main, autostart: false, () => {
+    sown = [("Peas", "2028-04-01"), ("Lettuce", "2028-07-01"), ("Spinach", "2028-09-02")]
+    garden = garden_of([north()], sown.map(((name, first)) => square(name, first, 0, 0)))
+    scenarios.write_file("plot/garden.json", storage.to_text(garden))
+    first = open_garden()
+    press(first, "g2028-06-15\rww", "the last day is now 14 Jul 2028")
+    first.type_text("uq")
+    expect first.wait_for_exit(1s) == 0
+    second = open_garden()
+    press(second, "g2028-06-15\r", "1 Apr – 7 Jul 2028")
+    press(second, "n", "8 Jul – 8 Sep 2028")
+    press(second, "n", "9 Sep – 3 Nov 2028")
     second.type_text("q")
     expect second.wait_for_exit(1s) == 0
   })

@@ -106,6 +106,7 @@ test "the list of keys fits on a small terminal, and takes the keys while it's o
   var driver = Driver()
   screen = driver.press("?b")
   expect screen.contains("undo, redo") and not screen.contains("…") and driver.app.hand is :empty
+  expect screen.contains("give it another week") and screen.contains("taken on one of its days")
   expect not driver.press(escape).contains("undo, redo")
 }
 
