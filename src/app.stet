@@ -9,6 +9,7 @@ import ./camera { Camera }
 import ./crops { Crop }
 import ./dates { Step }
 import ./families { Family, RestYears }
+import ./follow_ons
 import ./form { Form }
 import ./garden { Garden }
 import ./ground { Area, Direction, Length, Position }

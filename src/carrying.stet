@@ -135,6 +135,23 @@ pub fn App.clear_patch(edit self) {
 // The notice leaves the crop's name to the panel, since a long one would push the rest off the
 // screen.
 pub fn App.give_week(edit self) {
+  spec had = (old self).garden().plantings.patches
+
+  // Only the garden and the notice change, so the cursor and the calendar's day stay.
+  claim identical(self, App { ..old self, history: @history, notice: @notice })
+  claim if @notice is :done(_) {
+    (old self).patch_here() is some(index)
+      and late.has_had_week(
+        (old self).garden(),
+        @garden().plantings.patches,
+        index,
+        follow_ons.of(had, index),
+      )
+      and identical(@garden(), Garden { ..(old self).garden(), plantings: @garden().plantings })
+  } else {
+    identical(@history, old @history)
+  }
+
   (index, _) = @chosen_patch() else return
   var count = 0
   @history.change((edit draft) => count = late.give_week(edit draft, index)) catch obstacle {
@@ -145,6 +162,19 @@ pub fn App.give_week(edit self) {
   last = dates.label(@garden().plantings.patches[index].stay.last)
   moved = count.with_noun("follow-on crop", "follow-on crops")
   @notice = :done("Another week: the last day is now {last}. {moved} moved.")
+}
+
+pub proof fn one_undo_takes_back_a_week(app: App) {
+  claim if after_week_and_undo(app) is some(after) { identical(after.garden(), app.garden()) }
+}
+
+// This is only for that claim. Returns none if the week is refused.
+fn after_week_and_undo(app: App) -> App? {
+  var after = app
+  after.give_week()
+  if after.notice is not :done(_) { return none }
+  after.undo()
+  after
 }
 
 pub fn App.delete_patch(edit self) {

@@ -23,7 +23,14 @@ pub fn Plantings.obstacle(self, patch: Patch, replacing: Size?) -> Patch? {
   claim (result is none) == is_free(@patches, patch, replacing)
   claim if result is some(holder) { is_in_the_way(holder, @patches, patch, replacing) }
 
-  for index, other in @patches {
+  obstacle_in(@patches, patch, replacing)
+}
+
+fn obstacle_in(patches: [Patch], patch: Patch, replacing: Size?) -> Patch? {
+  claim (result is none) == is_free(patches, patch, replacing)
+  claim if result is some(holder) { is_in_the_way(holder, patches, patch, replacing) }
+
+  for index, other in patches {
     if replacing != some(index) and patch.clashes_with(other) { return other }
   }
 
@@ -58,11 +65,19 @@ pub fn Plantings.put(edit self, patch: Patch, replacing: Size? = none) {
 pub fn Plantings.replace_all(edit self, take patches: List<Patch>) {
   require patches.size == @patches.size
 
-  for index, patch in patches {
-    if patch == @patches[index] { continue }
-    for at, other in patches {
-      if at != index and patch.clashes_with(other) { fail Taken { holder: other } }
+  claim @patches == if succeeds { old patches } else { old @patches }
+  claim if fails Taken(taken) {
+    any i in 0..(old patches).size {
+      (old patches)[i] != @patches[i]
+        and is_in_the_way(taken.holder, old patches, (old patches)[i], i)
     }
+  }
+
+  for index, patch in patches {
+    invariant every i in 0..index { patches[i] == @patches[i] or is_free(patches, patches[i], i) }
+
+    if patch == @patches[index] { continue }
+    if obstacle_in(patches, patch, index) is some(holder) { fail Taken { holder } }
   }
 
   @patches = patches
