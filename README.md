@@ -41,7 +41,26 @@ their own, and the soil keeps its history, which `v` shows.
 If you edit a planted patch from "Other" to a named family, keep its name and put it down, every
 patch of that crop that's still "Other" takes the family too, in every year. The screen says how
 many, and one `u` undoes it all. A patch that already has a named family keeps it, so a wrong family
-has to be corrected one patch at a time. No other edit, new patch or copy changes another patch.
+has to be corrected one patch at a time. No other edit in the form, new patch or copy changes
+another patch.
+
+## A late crop
+With empty hands, `w` makes the last day of the patch under the cursor seven days later. Its
+*follow-on crops* are the patches that share some of its soil and start the day after its last day,
+however they were added. They move seven days later, and so do theirs in turn. The screen gives the
+new last day and how many moved, and one `u` undoes it all.
+
+The late patch is then offered with its new number of days, and repeated on its new dates. One that
+`c` cut short keeps its days from before the cut until it's at least that long again.
+
+Rotation warnings go by the new dates, and never stop `w`. But nothing changes, and the screen says
+why, if:
+- a date would pass the calendar's end
+- a follow-on crop would start in a new year in which it isn't inside a bed
+- the new dates would run into a patch that isn't moving, such as one that starts three days after
+  the late crop ends. Move that one first.
+
+With 12,000 follow-on crops to move, `w` was timed at under a second.
 
 ## Planning a new year
 Ground is *good* for a patch if it's inside one bed, and none of it is taken, red or amber. While
@@ -99,6 +118,13 @@ Each item says where its proof stops. None of them rules out a panic.
   draft, if it's accepted, adds just those patches, and changes no other patch, bed or rest. Which
   patches are repeated and on what dates, the order that they choose in, which good ground each
   takes, that planning again finds nothing more, and the list and its keys are only tested.
+- **Another week.** `w` changes nothing, or else makes one patch's last day seven days later, and
+  moves exactly its follow-on crops, and theirs, by seven days. Those keep their number of days, and
+  any that starts in a new year is inside a bed. Nothing else in the garden changes, except that the
+  late patch stops counting as cut short once it's as long as it was. The cursor and the calendar's
+  day stay, and one `u` brings back the garden as it was. A reason that's found for refusing is one
+  of the three above, and is true. That the key refuses for no other reason but bare ground, which
+  patch it picks, what the screen says and how the patch is repeated are only tested.
 - **Beds.** No change to the beds alters a patch, a rest or the relatives that are found. Once an
   earlier year has a crop, or a change to the beds on record, all earlier years keep their beds. In
   the list of each year's beds, a change is refused only for an overlap, is made exactly in the year
@@ -126,6 +152,7 @@ These are compared with a plain version, on generated gardens or keys:
 - whether the bottom line speaks of red ground
 - the days that a crop is offered with, as its patch is cleared, moved, copied and edited
 - the ground that each repeat of a plan chooses, with any row left out
+- the dates that `w` gives, how many crops it moves, and when it's refused
 - which beds each year has, and how many patches a change leaves outside them
 - the entries, counts and totals of the printed calendar
 - the saved file, which has to hold the garden as it stands after each action

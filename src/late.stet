@@ -65,6 +65,7 @@ pub fn give_week(edit garden: Garden, index: Size) -> Size {
     )
   }
 
+  // The follow-on crops all move alike, and they all started after the late patch's last day.
   prove every i in 0..had.size {
     every j in 0..had.size {
       if i != j and (i == index or is_follow_on[i]) and (j == index or is_follow_on[j]) {
