@@ -87,31 +87,32 @@ years, it took 0.6 seconds for 5 beds, 2 for 10 and 11 for 50. With a rest of 4 
 seconds for 50 beds and 3 for 200.
 
 ## What's proved
-Each item says where its proof stops. None of them rules out a panic.
+Each item says where its proof stops. None of them rules out a panic. For all of them, it's only
+tested that a key runs the proved code on the patch or bed that you meant, and that the screen shows
+the result.
 
 - **One crop at a time.** Two crops never hold the same ground on the same day. A patch that's put
   down is accepted exactly when it's on free ground, has room for a plant, and is inside a bed or
   has kept its ground and its year. The garden then gets that very patch. If it's refused, the
-  garden is as it was, and the reason that's found is true. Which patch a key picks up, clears or
-  deletes is only tested.
+  garden is as it was, and the reason that's found is true.
 - **Giving a family.** When a planted "Other" patch is put down with a named family and the same
   name, all of that crop's "Other" patches take the family. Putting a patch down changes nothing
-  else about any other patch. The number that the screen gives is only tested.
+  else about any other patch.
 - **Offers.** Clearing a patch never changes the name, family, spacing or days that any patch would
-  be offered with. A patch's form keeps those days unless its own number of days is changed, and
-  then gives that number. That the list offers the most recently added patch, and that a cut patch
-  keeps its days when it's moved, copied or saved, are only tested.
+  be offered with. Editing a patch in the form keeps those days, unless you change its number of
+  days, which then becomes the offer. That the list offers the most recently added patch, that the
+  form starts with its figures, and that a cut patch keeps its days when it's moved, copied or
+  saved, are only tested.
 - **Rotation.** The relatives that are found for a patch are exactly the other patches of its family
   that were cleared within the rest before it, or that are planted within the rest after it. The
   rest is the one that you chose for that family, or else its usual one. Of those that share its
   soil, the one that's picked for a warning is the last to be cleared, or the first to follow. At
   any zoom, an area's squares on the map are exactly those that have some of it. Painting those
-  squares red, and wording the warning, are only tested.
+  squares red, and giving the warning in the panel and the calendar, are only tested.
 - **Good ground.** If a carried patch has any good ground, either way round, `a` leaves it on some
   and doesn't say that there's none. One that's on good ground stays. Any other gets the topmost,
   leftmost, and is turned only if it has to be. Its size and dates never change, and nor does the
-  garden. With no good ground, it stays and there's a notice. The notice's words, and that the map
-  follows, are only tested.
+  garden. With no good ground, it stays and there's a notice.
 - **The plan.** Each patch of a draft is its repeat, moved or turned, on ground that's good with the
   rest of the draft planted. So it neither gets nor gives a rotation warning, in any year. With them
   planted, a leftover has no good ground either way round. That all holds after `x` too. Planting a
@@ -120,29 +121,31 @@ Each item says where its proof stops. None of them rules out a panic.
   takes, that planning again finds nothing more, and the list and its keys are only tested.
 - **Another week.** `w` changes nothing, or else makes one patch's last day seven days later, and
   moves exactly its follow-on crops, and theirs, by seven days. Those keep their number of days, and
-  any that starts in a new year is inside a bed. Nothing else in the garden changes, except that the
-  late patch stops counting as cut short once it's as long as it was. The cursor and the calendar's
-  day stay, and one `u` brings back the garden as it was. A reason that's found for refusing is one
-  of the three above, and is true. That the key refuses for no other reason but bare ground, which
-  patch it picks, what the screen says and how the patch is repeated are only tested.
+  any whose first day moves into a new year is inside a bed. Nothing else in the garden changes,
+  except that the late patch stops counting as cut short once it's as long as it was. The cursor and
+  the calendar's day stay, and one `u` brings back the garden as it was. A reason that's found for
+  refusing is one of the three under "A late crop", and is true. That `w` on a patch is never
+  refused without such a reason, and how the late patch is repeated, are only tested.
 - **Beds.** No change to the beds alters a patch, a rest or the relatives that are found. Once an
-  earlier year has a crop, or a change to the beds on record, all earlier years keep their beds. In
-  the list of each year's beds, a change is refused only for an overlap, is made exactly in the year
-  that it starts from, and never adds or removes another bed from then on. That the keys make that
-  change, that it goes on record, and how far it reaches into later years or back into empty ones,
-  are only tested.
+  earlier year has a crop, or a change to the beds on record, all earlier years keep their beds. A
+  change is refused only if two beds would overlap. Otherwise its own year gets exactly that change,
+  and no other bed comes or goes in that year or a later one. That the change goes on record, and
+  how far it reaches into later years or back into empty ones, are only tested.
 - **Counts.** A patch's count is its columns times its rows, and those are exactly as many whole
-  spacings as fit each way. Showing it is only tested.
-- **Moving dates.** A stay that's moved by whole years keeps its dates, apart from 29 February, and
-  any other keeps its length. That the keys move it, and by how much, is only tested.
-- **Saving.** The garden is never saved unless loading it succeeded first, and loading makes do
-  without a garden only if the file is missing. Every change, undo and redo gives the garden a new
-  revision number, and a save marks that number as saved only once the garden has been written. Once
-  the screen is left, the program saves an unmarked revision, or else fails. Given one folder,
-  loading and saving use the same file. That they're given the same folder is only tested, as are
-  saving at each key, retrying, reading it back, and that nothing else touches those numbers.
-- **Undo.** Undo and redo each move by one version and lose none, and a change that fails leaves no
-  trace.
+  spacings as fit each way.
+- **Moving dates.** A patch that's moved by whole years keeps its dates, apart from 29 February. One
+  that's moved any other way keeps its number of days, and that includes typing a full date in
+  another year. How far each key moves it is only tested.
+- **Saving.** The garden is never saved unless its file could be read at the start, or was missing.
+  A save marks a change, an undo or a redo as saved only once the garden has been written. When you
+  quit, anything unsaved is written, or else the program fails. It's only tested that the file holds
+  the whole garden and opens as it was, that it's saved at each key and to the folder that it came
+  from, that a failed save is tried again, and that nothing else marks a change as saved. The file is
+  read only at the start, so **one that's replaced or damaged while the window is open is
+  overwritten** at the next change.
+- **Undo.** Undo and redo each move by one version and lose none, though a new change drops what
+  could have been redone. A change that fails leaves no trace. Except for `w`, that one action is
+  one step to undo is only tested.
 - **The calendar.** A year's list of jobs has each planting and clearing of that year once, in order
   of date. Writing it out, with its counts and totals, is only tested.
 
