@@ -57,3 +57,64 @@ README.md or NOTES.md allows each of these, but each could hurt.
   SIGHUP, SIGTERM, SIGKILL and several time zones.
 - 12,000 patches in 40 beds, 1,200 a year. `A`, `x`, Enter, `P`, `p`, `X` and `u` each took under
   0.2 seconds.
+
+## 7 January 2027, a second review, at 164cb0b
+This looked where the first didn't. The code is the same, so the first review's two bugs are still
+open. All of this was seen in the built program, on a terminal of 80 × 24.
+
+### Bugs
+**1. Alt-Backspace in a text field closes the dialog, and the name that she types next changes her
+crops.** It's the usual key to erase a word. Alt-B, which goes back a word, closes it too.
+- Input: in a new garden, draw a bed, plant peas on 1 April 2027 and follow them with lettuce by `f`.
+  On 1 May press `e` on the peas, press Alt-Backspace (the bytes 1b 7f) to erase the name, and type
+  `Sweet peas`. Press Esc to cancel, and quit.
+- Right: the key erases the word or does nothing, and the garden is as it was. She pressed no Esc
+  until the end, and accepted nothing. Neither README.md, NOTES.md nor the help gives Alt a meaning.
+- Seen: the form closes, the `w` of "Sweet" gives the peas another week, and the `e` opens the form
+  again, with "Peaset peas" as the name. `w`'s message is gone by then. The saved peas end on 7 July
+  and not 30 June, and the lettuce is 8 July to 8 September. `u` takes it back, if she notices
+  before she quits.
+- In the same way, `p`, Alt-Backspace and `cabbage` clear the peas on 1 May, and leave no message
+  about it. Alt-X in the form deletes the patch that's being edited.
+
+**2. Changes to a bed stop at a later year that has neither changed it nor used its ground.** This
+one is minor.
+- Input: in a new garden in 2027, draw North at 0, 0. In 2028 draw South at 0, 2 m. Back in 2027,
+  where South can't be seen, draw Herbs at 0, 2 m. It rightly stops at 2028. Now move Herbs with `B`
+  to 0, 4 m, which is free in every year, and go to 2028.
+- Right: 2028 has Herbs at 0, 4 m, as it does if Herbs is drawn there at once. NOTES.md says that a
+  change holds from the calendar's year on, and stops at a later year that has changed the same bed
+  or put another on that ground. 2028 has done neither.
+- Seen: there's no Herbs from 2028 on, so `A` doesn't use it. The screen never says so.
+- Removing fails too. With North and South as above, stretch North down to 2.2 m in 2027, and then
+  shorten it to 1.6 m, clear of South. 2028 keeps the first 1.2 m. Rename North and remove it in
+  2027, and it's still there from 2028. Unlike the first review's case, no later year touched it.
+
+### For the owner to decide
+Each of these could hurt, though none loses data or breaks a rule in NOTES.md.
+- **The plan can put a crop's offer back to last year's figures.** Grow "Other" pak choi in April
+  and August 2027. In April 2028 plant a new patch of it, as the cabbage family. `A` and Enter repeat
+  August's as "Other", on the same soil. That's now the most recently added patch, so `p` offers
+  pak choi as "Other" again, and it gets no warnings.
+- **A follow-on crop that starts on 29 February clashes with the crop before it in the plan.** Fill
+  North with spinach from 4 January to 28 February 2028, and rocket from 29 February to 17 April.
+  Both repeats have 28 February 2029, so with an empty South as the only other bed, the rocket is a
+  leftover. If it had followed on 1 March, both would go in South.
+- **A garden.json that's a link to a file in another folder can't be opened or printed.** The file
+  is left alone, but she's told that access is denied, and to edit package.stet. A link to the whole
+  folder works. README.md doesn't say so.
+- **Undo keeps about 2 MB for each change to a garden of 12,000 patches.** After 300 changes the
+  program held 557 MB. With 1,000 patches it held 62 MB.
+
+### Tried, with nothing found
+- A garden.json that's empty, `null`, a list, another program's JSON or two documents, or that has a
+  key twice. Each is refused.
+- Folder names with spaces, braces, a line break or bytes that aren't UTF-8, and `""`, `-`, `.` and
+  `..` in the path. A my-garden that's a link, and links that lead nowhere.
+- The program piped into itself, with no terminal, and printing to a full disk.
+- A paste on the map, keys typed straight after `q`, and Ctrl-Z, a resize and Ctrl-C around an edit.
+- The screen against a full repaint after each of 120 random keys, with Japanese, Hebrew and emoji
+  names. Names of 60 letters in the panel, the plan and the calendar, scrolled to its end.
+- Tab, Home, End and Page Down in the form, the list of crops and the rests.
+- A plan of 2,000 patches of one crop, and removing a bed with 200 patches that stay until 9999.
+  Each key took under a second.
