@@ -1,13 +1,7 @@
 # Notes
 
 ## Open questions
-- What should `w` do when the extra week, or a follow-on crop's new dates, would run into a patch
-  that isn't moving, such as one that starts three days after the peas end? The ticket says that no
-  other patch changes, and rule 1 forbids the overlap. For now nothing changes, and the screen names
-  the patch that's in the way.
-- Should a late patch's repeat keep its exact number of days across 29 February? `w` changes only
-  dates, so for now it's repeated on its new dates, like any patch that isn't cut short. Garlic from
-  20 October 2027 that `w` keeps until 18 July has 273 days, and its repeat, until 18 July 2029, 272.
+None.
 
 ## Rules that must always hold
 1. Two crops never hold the same ground on the same day, and free ground is never refused as taken.
@@ -52,6 +46,9 @@
 - A cut patch's repeat gets its number of days back, and not its dates. So garlic from 20 October
   2027 is repeated until 12 July 2029 if it was cut short, and until 11 July if it wasn't.
 - `w` finds follow-on crops by the dates from before it's pressed. One that was cut short stays so.
+  If a patch is in the way, `w` is refused and names it.
+- A late patch that isn't cut short is repeated on its new dates, even across 29 February. So garlic
+  from 20 October 2027 that `w` keeps until 18 July has 273 days, and its repeat 272.
 - `w` asks for a bed only when a follow-on crop's first day moves into a new year. A last day may
   run on into a year with no bed, and a patch that a bed left behind can move within its year.
 - If a save fails, the screen says so and it's tried again every two seconds. If it still fails at
