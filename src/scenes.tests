@@ -6,19 +6,19 @@ import ./helpers { crop, day, garden_of, garden_with, lettuce, north, peas, squa
 import ./main
 import ./storage
 
-fn screen(app: HostProcess) -> Text {
+pub fn screen(app: HostProcess) -> Text {
   var pane = tui.Pane.new(80, 24, 0)
   _ = pane.push(app.terminal_output().bytes)
   pane.frame(0).text()
 }
 
 // Types the keys, and waits for the screen to show the text.
-fn press(app: HostProcess, keys: Str, expected: Str) {
+pub fn press(app: HostProcess, keys: Str, expected: Str) {
   app.type_text(keys)
   expect becomes_true(5s, () => screen(app).contains(expected))
 }
 
-fn open_garden() -> HostProcess {
+pub fn open_garden() -> HostProcess {
   app = start_command("plot", has_terminal: true)
   press(app, "", "Kitchen Garden")
   app
