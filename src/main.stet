@@ -2,6 +2,7 @@
 //
 // Plans a kitchen garden on the terminal, and saves it in FOLDER at each change.
 import cli
+import file_changes
 import io
 import screen_io { ScreenIo }
 import system
@@ -30,11 +31,13 @@ const retry_interval = 2s
 // A garden that can't be read is never overwritten.
 claim before storage.save(_, _) { storage.load returned _ }
 
+// A garden is only written where no file is, or over bytes that were just compared.
 claim never uses files except [
   files.read,
   io.make_folders,
   io.lock,
-  storage.save,
+  io.save_new,
+  file_changes.Snapshot.replace_if_unchanged,
   storage.save_calendar,
 ]
 
