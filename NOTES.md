@@ -21,6 +21,8 @@ None.
 11. Straight after I accept a whole plan, planning that year again finds nothing more to plant.
 12. `w` changes only dates, and every follow-on crop keeps its number of days.
 13. One `u` undoes all that one `w` did.
+14. A save never destroys a garden.json that something else has changed, and my own changes are kept
+    too.
 
 ## Other rules
 - A patch is put down inside one bed of the year that it's planted, with room for at least one plant.
@@ -36,7 +38,7 @@ None.
   before that year, all earlier years get its beds, so that their crops can be filled in. Drawing
   in year 0 doesn't count. Once an earlier year has been started, a new bed doesn't reach back.
 - The ground reaches 10 km each way from the starting point, and the calendar from year 0 to 9999.
-- A garden can be open in only one window. Undo has no limit, back to the start of this run.
+- A folder can be open in only one window. Undo has no limit, back to the start of this run.
 - Crops have no list of their own. A crop is offered from its most recently added patch.
 - A patch that `c` has cut short is offered with the days that it had before the first cut, through
   quitting, moving, copying and other edits. That ends when it's put down after the form has changed
@@ -53,6 +55,10 @@ None.
   run on into a year with no bed, and a patch that a bed left behind can move within its year.
 - If a save fails, the screen says so and it's tried again every two seconds. If it still fails at
   the end, the garden's file is printed on standard output.
+- A changed garden.json is noticed at the next save, or at the end of a run that has saved anything.
+  So work that's written over after my last change still goes to a conflict file. A run that changes
+  nothing writes nothing.
+- If something else changes the conflict file too, that's left alone, and the next free N is taken.
 - While a patch is carried, the calendar is on its first day, and turning it moves the patch's dates.
   Quitting then leaves the garden as it was before the patch was picked up.
 - A patch that's moved by years keeps its dates, and otherwise it keeps its number of days. A date

@@ -44,6 +44,22 @@ many, and one `u` undoes it all. A patch that already has a named family keeps i
 has to be corrected one patch at a time. No other edit in the form, new patch or copy changes
 another patch.
 
+## If garden.json changes while it's open
+A syncing tool, a restored backup or a second window can change garden.json. If it no longer holds
+what this window last read or wrote, or can't be read, it's left alone. For the rest of the run your
+garden is saved beside it, in garden-conflict-N.json, with the lowest free N. The screen's last row
+names that file, and so does the terminal after you quit. A missing garden.json is written afresh.
+
+Each file is a whole garden, and nothing merges them. Quit, and then:
+- **To go on with garden.json,** open the garden as usual. The other file is ignored.
+- **To go on with your own work,** move garden.json somewhere safe, and rename
+  garden-conflict-N.json to garden.json.
+- **To look at both,** copy garden-conflict-N.json to garden.json in a folder of its own, and open or
+  print that folder.
+
+The file is checked just before each save takes its place, but those are two steps. **A replacement
+that lands during the save itself, in the instant after that check, is still overwritten.**
+
 ## A late crop
 With empty hands, `w` makes the last day of the patch under the cursor seven days later. Its
 *follow-on crops* are the patches that share some of its soil and start the day after its last day,
@@ -137,12 +153,14 @@ the result.
   that's moved any other way keeps its number of days, and that includes typing a full date in
   another year. How far each key moves it is only tested.
 - **Saving.** The garden is never saved unless its file could be read at the start, or was missing.
-  A save marks a change, an undo or a redo as saved only once the garden has been written. When you
-  quit, anything unsaved is written, or else the program fails. It's only tested that the file holds
-  the whole garden and opens as it was, that it's saved at each key and to the folder that it came
-  from, that a failed save is tried again, and that nothing else marks a change as saved. The file is
-  read only at the start, so **one that's replaced or damaged while the window is open is
-  overwritten** at the next change.
+  A save writes only where there's no file, or over one that has just been found to hold the bytes
+  that the window remembers as its own. Once it has turned to a conflict file, it never goes back to
+  garden.json. A save marks a change, an undo or a redo as saved only once the garden has been
+  written. When you quit, anything unsaved is written, or else the program fails. It's only tested
+  that the window remembers the right bytes, that it picks and names the right conflict file, that
+  the file holds the whole garden and opens as it was, that it's saved at each key and to the folder
+  that it came from, that a failed save is tried again, and that nothing else marks a change as
+  saved.
 - **Undo.** Undo and redo each move by one version and lose none, though a new change drops what
   could have been redone. A change that fails leaves no trace. Except for `w`, that one action is
   one step to undo is only tested.
@@ -159,6 +177,7 @@ These are compared with a plain version, on generated gardens or keys:
 - which beds each year has, and how many patches a change leaves outside them
 - the entries, counts and totals of the printed calendar
 - the saved file, which has to hold the garden as it stands after each action
+- the folder's files, as something else replaces, damages and deletes them between saves
 
 That an accepted plan leaves nothing more to plant is tested on generated gardens, and on ties
 between the patches that stand in for repeats.

@@ -56,6 +56,8 @@ pub data App {
   notice: Notice = :quiet,
   // Why the latest changes aren't on the disk.
   save_problem: Text? = none,
+  // The file that's saved to in place of a garden.json that something else has changed.
+  conflict_file: Text? = none,
   // The year whose calendar main has yet to write.
   year_to_print: time.Year? = none,
 }

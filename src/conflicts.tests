@@ -111,3 +111,59 @@ test "after any two changes by something else, a save keeps both those and her w
 test "a save keeps both through a longer run of such changes" (rounds: [Round; 6]) with scenarios {
   scenarios.run(main.main, autostart: false, () => expect_all_kept(rounds))
 }
+
+test "a later run's work goes to the next free file" with scenarios {
+  scenarios.run(main.main, autostart: false, () => {
+    write_file("plot/garden-conflict-1.json", "an earlier run's")
+    write_file("plot/garden-conflict-3.json", "another's")
+    app = open_at_peas()
+    write_file("plot/garden.json", with_kale())
+    press(app, "w", "garden-conflict-2.json")
+    expect quit(app).contains("plot/garden-conflict-2.json")
+    expect read_file("plot/garden-conflict-1.json") == "an earlier run's"
+    expect read_file("plot/garden-conflict-2.json") is some(text) and text.contains("2027-07-07")
+  })
+}
+
+test "work that's written over after her last change is saved again at the end" with scenarios {
+  scenarios.run(main.main, autostart: false, () => {
+    app = open_at_peas()
+    press(app, "w", "7 Jul 2027")
+    hers = read_file("plot/garden.json")
+    write_file("plot/garden.json", with_kale())
+    match each(0..3) {
+      0 => app.type_text("q")
+      1 => app.type_text("\x03")
+      else => app.signal(:term)
+    }
+
+    _ = app.wait_for_exit(1s)
+    expect screen(app).contains("plot/garden-conflict-1.json")
+    expect read_file("plot/garden.json") == with_kale()
+    expect read_file("plot/garden-conflict-1.json") == hers
+  })
+}
+
+test "a run that changes nothing writes nothing, whatever becomes of the file" with scenarios {
+  scenarios.run(main.main, autostart: false, () => {
+    app = open_at_peas()
+    write_file("plot/garden.json", with_kale())
+    expect not quit(app).contains("garden-conflict")
+    expect read_file("plot/garden.json") == with_kale()
+    expect read_file("plot/garden-conflict-1.json") is none
+  })
+}
+
+test "a full disk only puts off the save to the other file" with scenarios {
+  scenarios.run(main.main, autostart: false, () => {
+    app = open_at_peas()
+    write_file("plot/garden.json", with_kale())
+    scenarios.set_disk_fault(:full)
+    press(app, "ww", "Not saved")
+    scenarios.wait(5s)
+    scenarios.set_disk_fault(:ok)
+    expect quit(app).contains("plot/garden-conflict-1.json")
+    expect read_file("plot/garden.json") == with_kale()
+    expect read_file("plot/garden-conflict-1.json") is some(text) and text.contains("2027-07-14")
+  })
+}

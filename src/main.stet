@@ -13,7 +13,7 @@ import extra/term_ui as ui
 import ./app { App }
 import ./calendar
 import ./garden { Garden }
-import ./storage
+import ./storage { GardenFile }
 import ./view
 
 // Plans a kitchen garden through the years. It's kept in FOLDER, or else in ./my-garden.
@@ -28,8 +28,10 @@ Options is cli.Cli { folder as "FOLDER", print as "--print YEAR" }
 const time_to_stop = 5s
 const retry_interval = 2s
 
+const left_alone = "garden.json was changed elsewhere or couldn't be read, so it's left alone."
+
 // A garden that can't be read is never overwritten.
-claim before storage.save(_, _) { storage.load returned _ }
+claim before GardenFile.save(_, _, _) { GardenFile.load returned _ }
 
 // A garden is only written where no file is, or over bytes that were just compared.
 claim never uses files except [
@@ -44,10 +46,10 @@ claim never uses files except [
 type Failure { message: LogLine }
 
 // The revisions are those of the app's history.
-type State { app: App, saved_revision: Int = 0, tried_revision: Int = 0 }
+type State { app: App, file: GardenFile, saved_revision: Int = 0, tried_revision: Int = 0 }
 
-fn load(folder: Path) -> Garden? {
-  storage.load(folder) catch e { fail Failure { message: "can't read the garden: {e}" } }
+fn load(edit file: GardenFile, folder: Path) -> Garden? {
+  file.load(folder) catch e { fail Failure { message: "can't read the garden: {e}" } }
 }
 
 fn today(local: Zone) -> Date { local.to_local(Clock.now()).date }
@@ -55,16 +57,17 @@ fn today(local: Zone) -> Date { local.to_local(Clock.now()).date }
 fn State.save_changes(edit self, folder: Path) {
   // A revision counts as saved only once its garden has been written.
   claim if succeeds { @saved_revision == @app.history.revision }
-  claim @saved_revision == old @saved_revision or any storage.save(to, written) returned _ {
-    to == folder and identical(written, @app.garden())
-  }
+  claim @saved_revision == old @saved_revision
+    or any GardenFile.save(_, to, written) returned _ {
+      to == folder and identical(written, @app.garden())
+    }
 
   claim identical(@app.history, old @app.history)
 
   revision = @app.history.revision
   if revision == @saved_revision { return }
   @tried_revision = revision
-  storage.save(folder, @app.garden())
+  @file.save(folder, @app.garden())
   @saved_revision = revision
   @app.save_problem = none
 }
@@ -74,7 +77,16 @@ fn State.autosave(edit self, folder: Path) {
   is_retry_due = @app.save_problem is not none and ui.every("retry", retry_interval)
   if is_retry_due or @app.history.revision != @tried_revision {
     @save_changes(folder) catch e { @app.save_problem = "{e}" }
+    if @file.is_conflict() { @app.conflict_file = @file.name() }
   }
+}
+
+// Changes that were saved are saved again, if something else has since written over them.
+fn State.save_at_end(edit self, folder: Path) {
+  claim if succeeds { State.save_changes returned _ }
+
+  if @saved_revision > 0 and @file.was_changed(folder) { @saved_revision = 0 }
+  @save_changes(folder)
 }
 
 fn write_calendar(folder: Path, edit state: App) {
@@ -109,7 +121,7 @@ fn run_on_screen(folder: Path, local: Zone, edit state: State) -> ui.Ending {
 fn plan(folder: Path) -> ui.Ending {
   // However the screen was left, the last changes are saved, or else it's a failure.
   claim if succeeds {
-    after run_on_screen(_, _, _) returned _ { State.save_changes returned _ }
+    after run_on_screen(_, _, _) returned _ { State.save_at_end returned _ }
   }
 
   io.make_folders(folder) catch e { fail Failure { message: "can't make the folder: {e}" } }
@@ -124,18 +136,26 @@ fn plan(folder: Path) -> ui.Ending {
   }
 
   local = zone.local(system.time_zone()) catch e { fail Failure { message: "{e}" } }
-  var state = State { app: App(load(folder) else Garden {}, today(local)) }
+  var file = GardenFile()
+  garden = load(edit file, folder) else Garden {}
+  var state = State { app: App(garden, today(local)), file }
   ending = run_on_screen(folder, local, edit state)
-  state.save_changes(folder) catch e {
+  state.save_at_end(folder) catch e {
     Console.print(storage.to_text(state.app.garden()))
+    if state.file.is_conflict() { Console.print(left_alone) }
     fail Failure { message: "can't save the garden, so its garden.json is printed above: {e}" }
+  }
+
+  if state.file.is_conflict() {
+    Console.print("{left_alone}\nYour work is in {state.file.path(folder).display()}")
   }
 
   ending
 }
 
 fn print_calendar(folder: Path, year: Year) {
-  saved = load(folder) else fail Failure { message: "there's no garden in that folder" }
+  var file = GardenFile()
+  saved = load(edit file, folder) else fail Failure { message: "there's no garden in that folder" }
   io.write_stdout(calendar.text(saved, year)) catch e {
     fail Failure { message: "can't print the calendar: {e}" }
   }

@@ -42,8 +42,13 @@ test "it says so if there's no terminal" {
 // Draws a bed, and plants peas in it.
 const first_planting = "b\rHome\rppeas\r\r\r"
 
+fn saved_garden() -> Garden? {
+  var file = GardenFile()
+  file.load("my-garden")
+}
+
 fn saved_crops() -> List<Text> {
-  saved = storage.load("my-garden") else return []
+  saved = saved_garden() else return []
   saved.plantings.patches.map(patch => patch.crop)
 }
 
@@ -63,8 +68,7 @@ test "what's planted today has her own date, however long the window has been op
   expected = time.date(Clock.now() + delay + 9h)
   Stdin.after(delay, "t{first_planting}q")
   expect main() == 0
-  expect storage.load("my-garden") is some(saved)
-    and saved.plantings.patches[0].stay.first == expected
+  expect saved_garden() is some(saved) and saved.plantings.patches[0].stay.first == expected
 }
 
 test "a redo is saved, after its undo has been" {

@@ -1,34 +1,106 @@
 // The garden's folder. All of the years are in one file, which is replaced whole or not at all.
+import file_changes { Snapshot }
 import io
 import json
 import time { Year }
 import ./calendar
 import ./garden { Garden }
 
-fn garden_file(folder: Path) -> Path { "{folder}/garden.json" }
+// The file that one window saves to. That's garden.json, until something else changes it. The bytes
+// are Frozen because the interface copies its whole state at each key.
+pub type GardenFile {
+  // The N of garden-conflict-N.json.
+  conflict: Int? = none,
+  // What this window last read or wrote there.
+  known: Frozen<List<u8>>? = none,
+  // What it last tried to write, since a save can fail after it has replaced the file.
+  tried: Frozen<List<u8>>? = none,
+}
+
+pub fn GardenFile.new() -> GardenFile { GardenFile {} }
+
+pub fn GardenFile.is_conflict(self) -> Bool { @conflict is not none }
+pub fn GardenFile.name(self) -> Text { file_name(@conflict) }
+pub fn GardenFile.path(self, folder: Path) -> Path { "{folder}/{@name()}" }
+
+fn file_name(conflict: Int?) -> Text {
+  if conflict is some(number) { "garden-conflict-{number}.json" } else { "garden.json" }
+}
 
 // Returns none if nothing has been saved there yet.
-pub fn load(folder: Path) -> Garden? {
+pub fn GardenFile.load(edit self, folder: Path) -> Garden? {
   // A file that's there but can't be read is never taken for an empty garden.
   claim if succeeds and result is none { io.read failed io.Error { reason: :missing, .. } }
   claim if succeeds and result is some(garden) {
     any json.decode_saved<Garden>(_) returned decoded { identical(decoded, garden) }
   }
 
-  claim before io.read(path, _) { path == garden_file(folder) }
+  claim before io.read(path, _) { path == (old self).path(folder) }
 
-  bytes = io.read(garden_file(folder)) catch io.Error { reason: :missing, .. } { return none }
-  json.decode_saved<Garden>(bytes)
+  bytes = io.read(@path(folder)) catch io.Error { reason: :missing, .. } { return none }
+  garden = json.decode_saved<Garden>(bytes)
+  @known = Frozen.of(bytes)
+  garden
 }
 
-pub fn save(folder: Path, garden: Garden) {
-  claim if succeeds {
-    any io.save(path, written, durable) returned _ {
-      path == garden_file(folder) and durable and written == to_text(garden).bytes
-    }
+pub fn GardenFile.save(edit self, folder: Path, garden: Garden) {
+  // Nothing is written over, except what this window read or wrote there itself.
+  claim before Snapshot.replace_if_unchanged(found, path, _) {
+    path == (old self).path(folder) and if found.bytes is some(held) { (old self).is_own(held) }
   }
 
-  io.save(garden_file(folder), to_text(garden))
+  // Her garden is written all the same, to the file that she's told of.
+  claim if succeeds {
+    (any Snapshot.replace_if_unchanged(_, path, written) returned _ {
+      path == @path(folder) and written == to_text(garden).bytes
+    })
+      or any io.save_new(path, written) returned _ {
+        path == @path(folder) and written == to_text(garden).bytes
+      }
+  }
+
+  // She never goes back to garden.json.
+  claim if (old self).is_conflict() { @is_conflict() }
+
+  bytes = Frozen.of(to_text(garden).into_bytes())
+  if not @save_over_own(folder, bytes) { @save_to_new_file(folder, bytes) }
+  @known = bytes
+}
+
+// Whether something else has changed the file, or it can't be read. A missing one hasn't changed.
+pub fn GardenFile.was_changed(self, folder: Path) -> Bool { @own_snapshot(folder) is none }
+
+fn GardenFile.own_snapshot(self, folder: Path) -> Snapshot? {
+  found = file_changes.snapshot(@path(folder)) catch e {
+    if e.reason is :canceled { fail e }  // That's a signal, and no fault of the file's.
+    return none
+  }
+
+  if found.bytes is some(bytes) and not @is_own(bytes) { none } else { found }
+}
+
+fn GardenFile.is_own(self, bytes: [u8]) -> Bool {
+  (@known is some(known) and known.value == bytes)
+    or (@tried is some(tried) and tried.value == bytes)
+}
+
+// Returns false, with nothing written, if the file isn't this window's to replace.
+fn GardenFile.save_over_own(edit self, folder: Path, bytes: Frozen<List<u8>>) -> Bool {
+  found = @own_snapshot(folder) else return false
+  if found.bytes is some(held) { @known = Frozen.of(held) }
+  @tried = bytes
+  found.replace_if_unchanged(@path(folder), bytes.value) catch io.Error { reason: :changed, .. } {
+    return false
+  }
+
+  true
+}
+
+fn GardenFile.save_to_new_file(edit self, folder: Path, bytes: Frozen<List<u8>>) {
+  var number = 1
+  while io.exists("{folder}/{file_name(number)}") { number += 1 }
+  self = GardenFile { conflict: number, tried: bytes }
+  io.save_new(@path(folder), bytes.value)
 }
 
 pub fn to_text(garden: Garden) -> Text { json.pretty(json.encode(garden)) + "\n" }

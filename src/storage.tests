@@ -5,8 +5,14 @@ import ./patch { Patch }
 
 with Fs, Disk, FileInfo, FileControl = FakeDisk.new()
 
+fn load(folder: Path) -> Garden? {
+  var file = GardenFile()
+  file.load(folder)
+}
+
 test "any garden reads back as it was saved" (garden: Garden) {
-  save(".", garden)
+  var file = GardenFile()
+  file.save(".", garden)
   expect load(".") == garden
 }
 
@@ -37,10 +43,11 @@ test "a power cut in a save leaves the old garden or the new one" {
   before = garden_with([peas()])
   var after = garden_with([peas(), lettuce()])
   after.change_bed(2028, home_bed(), Bed { ..home_bed(), name: "Renamed" })
-  save(".", before)
+  var file = GardenFile()
+  file.save(".", before)
   Disk.power_loss_after = each(0..10)
   was_saved = {
-    save(".", after)
+    file.save(".", after)
     true
   } catch _ {
     false
@@ -49,4 +56,30 @@ test "a power cut in a save leaves the old garden or the new one" {
   Disk.restart(each(0..10))
   found = load(".")
   expect found == after or (found == before and not was_saved)
+}
+
+test "a file that can no longer be opened is left alone" {
+  var file = GardenFile()
+  file.save(".", garden_with([]))
+  Fs.denied = ["garden.json"]
+  file.save(".", garden_with([peas()]))
+  expect Fs.files["garden.json"] == to_text(garden_with([]))
+  expect Fs.files["garden-conflict-1.json"] == to_text(garden_with([peas()]))
+}
+
+test "saves that fail at any step aren't taken for something else's change" {
+  var file = GardenFile()
+  file.save(".", garden_with([]))
+  is_replaced = each(false, true)
+  if is_replaced { io.save("garden.json", "another's") }
+  for patch in [peas(), lettuce()] {
+    Fs.failing_changes = [each(0..10)]
+    file.save(".", garden_with([patch])) catch _ {}
+  }
+
+  Fs.failing_changes = []
+  last = garden_with([peas(), lettuce()])
+  file.save(".", last)
+  expect file.name() == if is_replaced { "garden-conflict-1.json" } else { "garden.json" }
+  expect Fs.files[file.name()] == to_text(last)
 }

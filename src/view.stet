@@ -12,6 +12,8 @@ import ./map
 import ./panel
 import ./timeline
 
+const alarm = Style { color: :red, bold: true }
+
 // This runs again after every key, so it changes the garden only inside a handler.
 pub fn show(edit app: App) {
   ui.on_event(event => event is :key(key, mods) and keys.press(edit app, key, mods))
@@ -28,15 +30,27 @@ pub fn show(edit app: App) {
   })
 
   ui.column(padding: (1, 0), () => {
-    if app.save_problem is some(problem) {
-      ui.label("Not saved: {problem}", style: Style { color: :red, bold: true })
-    }
+    if app.save_problem is some(problem) { ui.label("Not saved: {problem}", style: alarm) }
 
     notice(app)
     ui.label(help.hints(app), style: Style { dim: true })
+    if app.conflict_file is some(name) { conflict_warning(name) }
   })
 
   dialogs.show(edit app)
+
+  // Some dialogs are as tall as the screen, so the last row is drawn again on top.
+  if app.conflict_file is some(name) and app.dialog is not :closed {
+    ui.overlay(
+      :bottom_left,
+      width: :fill,
+      () => ui.column(padding: (1, 0), () => conflict_warning(name)),
+    )
+  }
+}
+
+fn conflict_warning(name: Str) {
+  ui.label("garden.json changed or can't be read. Saving to {name}.", style: alarm)
 }
 
 fn notice(app: App) {

@@ -114,3 +114,10 @@ test "the complaint about a date goes once it's corrected" {
   var driver = Driver()
   expect not driver.press("g2027-02-3\r\x7f03\r").contains("That isn't")
 }
+
+test "the file that's saved to is named whatever is open" {
+  var driver = Driver(garden_with([peas()]))
+  driver.app.conflict_file = "garden-conflict-12.json"
+  screen = driver.press(each("", "?", "P", ">A", "R", "e", "p", "\r"))
+  expect screen.contains("garden.json changed or can't be read. Saving to garden-conflict-12.json.")
+}
