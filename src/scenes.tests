@@ -113,6 +113,24 @@ test "the dates that w gave, and that u took back, are there after quitting" wit
   })
 }
 
+test "Alt with another key doesn't turn her typing into commands" with scenarios {
+  (opening, typed) =
+    each(("e", "\x1b\x7fSweet peas"), ("e", "\x1bx\x1bb"), ("p", "\x1b\x7fcabbage"))
+  scenarios.run(main.main, autostart: false, () => {
+    saved = storage.to_text(garden_with([peas(), lettuce()]))
+    scenarios.write_file("plot/garden.json", saved)
+    app = open_garden()
+    press(app, "g2027-05-01\r{opening}", "Enter accepts")
+    app.type_text(typed)
+    scenarios.wait(1s)
+    expect screen(app).contains("Enter accepts")
+    app.type_text("\x1b")
+    expect becomes_true(5s, () => not screen(app).contains("Enter accepts"))
+    app.type_text("\x1bxq")
+    expect app.wait_for_exit(1s) == 0 and read_file("plot/garden.json") == saved
+  })
+}
+
 test "a second copy can't open the same garden" with scenarios {
   scenarios.run(main.main, autostart: false, () => {
     first = open_garden()
