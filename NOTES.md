@@ -23,6 +23,7 @@ None.
 13. One `u` undoes all that one `w` did.
 14. A save never destroys a garden.json that something else has changed, and my own changes are kept
     too.
+15. While I'm typing in a dialog, only Enter or Esc closes it.
 
 ## Other rules
 - A patch is put down inside one bed of the year that it's planted, with room for at least one plant.

@@ -26,6 +26,10 @@ It's best in a terminal of at least 80 by 24 with 256 colors. `?` lists the keys
 7. `<` goes back, `P` shows the planting calendar, and Enter writes it to
    my-garden/calendar-2027.txt. `q` quits.
 
+In a text field, Alt-Backspace and Alt-D erase a word, and Alt with B, F, ← or → moves by one. Alt
+does nothing else. A terminal sends Alt as an Esc, so **an Esc that arrives together with the next
+key counts as Alt** with that key. If a slow connection swallows an Esc that way, press it again.
+
 | Ground under a carried patch | Means |
 |-|-|
 | red `!` | A relative grew here too recently. It's a warning, so you may still plant. `R` sets each family's rest. |
@@ -181,6 +185,9 @@ These are compared with a plain version, on generated gardens or keys:
 
 That an accepted plan leaves nothing more to plant is tested on generated gardens, and on ties
 between the patches that stand in for repeats.
+
+That only Enter or Esc closes a dialog that you're typing in, and that Alt does no more than edit
+words, are tested with every ASCII key and the usual special keys.
 
 The rest of the screen and its keys are tested by examples. So is saving, through kills, signals,
 power cuts, a full disk, a damaged file and a second copy of the program, and with 12,000 patches

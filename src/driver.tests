@@ -1,6 +1,7 @@
 // Runs the view with no terminal.
 import extra/term_ui as ui
 import extra/tui { Frame }
+import ./alt
 import ./app { App }
 import ./crops { Crop }
 import ./garden { Garden }
@@ -26,7 +27,7 @@ pub fn Driver.frame(edit self) -> Frame {
 
 // Types the keys, and returns the text on the screen.
 pub fn Driver.press(edit self, keys: Str) -> Text {
-  @session.send_keys(keys, uses_alt: false)
+  @session.send_keys(alt.spell_out_escapes(keys).utf8_lossy())
   @frame().text()
 }
 

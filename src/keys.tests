@@ -19,7 +19,8 @@ fn plain_keys() -> List<Text> {
 // Terminals send Alt as an Esc before the key, or else as a number in its sequence.
 fn alt_keys() -> List<Text> {
   numbered = ["1;3A", "1;3B", "1;3C", "1;3D", "1;4B", "1;3F", "3;3~", "6;3~", "13;3u", "27;3u"]
-  plain_keys().map(key => "\x1b{key}") + numbered.map(end => "\x1b[{end}")
+  in_a_row: List<Text> = ["\x1b\x1bx", "\x1b\x1b\x1b"]
+  plain_keys().map(key => "\x1b{key}") + numbered.map(end => "\x1b[{end}") + in_a_row
 }
 
 fn after(keys: Str) -> Driver {

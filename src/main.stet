@@ -10,6 +10,7 @@ import terminal
 import time { Date, Year }
 import zone { Zone }
 import extra/term_ui as ui
+import ./alt
 import ./app { App }
 import ./calendar
 import ./garden { Garden }
@@ -101,14 +102,16 @@ fn write_calendar(folder: Path, edit state: App) {
 
 // Takes over the terminal, runs the view until it ends, and then puts the terminal back.
 fn run_on_screen(folder: Path, local: Zone, edit state: State) -> ui.Ending {
-  options = ui.Options { uses_mouse: false, uses_alt: false }
+  options = ui.Options { uses_mouse: false }
   (ending, received) = terminal.full_screen(time_to_stop, screen => with ScreenIo = screen.io() {
-    ui.run(edit state, options, (edit draft, edit provider) => with ui.View = edit provider {
-      draft.app.today = today(local)
-      view.show(edit draft.app)
-      draft.autosave(folder)
-      write_calendar(folder, edit draft.app)
-    })
+    with ScreenIo = alt.SpelledScreen {} {
+      ui.run(edit state, options, (edit draft, edit provider) => with ui.View = edit provider {
+        draft.app.today = today(local)
+        view.show(edit draft.app)
+        draft.autosave(folder)
+        write_calendar(folder, edit draft.app)
+      })
+    }
   }) catch e {
     fail Failure { message: "can't use the terminal: {e}" }
   }

@@ -114,8 +114,12 @@ test "the dates that w gave, and that u took back, are there after quitting" wit
 }
 
 test "Alt with another key doesn't turn her typing into commands" with scenarios {
-  (opening, typed) =
-    each(("e", "\x1b\x7fSweet peas"), ("e", "\x1bx\x1bb"), ("p", "\x1b\x7fcabbage"))
+  (opening, typed) = each(
+    ("e", "\x1b\x7fSweet peas"),
+    ("e", "\x1bx\x1bb"),
+    ("p", "\x1b\x7fcabbage"),
+    ("e", "\x1b\x1b"),
+  )
   scenarios.run(main.main, autostart: false, () => {
     saved = storage.to_text(garden_with([peas(), lettuce()]))
     scenarios.write_file("plot/garden.json", saved)

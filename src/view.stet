@@ -2,6 +2,7 @@
 import zone
 import extra/term_ui as ui
 import extra/tui { Style }
+import ./alt
 import ./app { App, Carried }
 import ./dates
 import ./dialogs
@@ -16,6 +17,7 @@ const alarm = Style { color: :red, bold: true }
 
 // This runs again after every key, so it changes the garden only inside a handler.
 pub fn show(edit app: App) {
+  ui.intercept_keys(event => alt.is_ignored(event))
   ui.on_event(event => event is :key(key, mods) and keys.press(edit app, key, mods))
   title_bar(app)
   ui.canvas(height: :fixed(2), (edit frame) => timeline.draw(edit frame, app))
