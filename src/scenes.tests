@@ -1,7 +1,7 @@
 // These tests run copies of the real main on a simulated machine.
 import extra/tui
 import server/scenarios { HostProcess, becomes_true, read_file, run_command, start_command }
-import ./driver { Driver, errands, escape, right }
+import ./driver { Driver, erase, errands, escape, right }
 import ./helpers { crop, day, garden_of, garden_with, lettuce, north, peas, square }
 import ./main
 import ./storage
@@ -132,6 +132,18 @@ test "Alt with another key doesn't turn her typing into commands" with scenarios
     expect becomes_true(5s, () => not screen(app).contains("Enter accepts"))
     app.type_text("\x1bxq")
     expect app.wait_for_exit(1s) == 0 and read_file("plot/garden.json") == saved
+  })
+}
+
+test "q warns of an edit that isn't put down" with scenarios {
+  (keys, name) = each(("\rq", "Sugar peas"), ("q", "Peas"))
+  scenarios.run(main.main, autostart: false, () => {
+    scenarios.write_file("plot/garden.json", storage.to_text(garden_with([peas()])))
+    app = open_garden()
+    press(app, "g2027-05-01\re{erase}Sugar peas\rq", "The patch isn't put down.")
+    app.type_text(keys)
+    expect app.wait_for_exit(1s) == 0
+    expect run_command("plot --print 2027").stdout.contains("Plant {name}:")
   })
 }
 
