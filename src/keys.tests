@@ -1,5 +1,5 @@
 // These tests try every key that a terminal sends, wherever she can be.
-import ./driver { Driver, down }
+import ./driver { Driver, down, errands, escape }
 import ./helpers { garden_with, lettuce, peas }
 
 // The keys that lead to each text field.
@@ -71,4 +71,34 @@ test "Esc alone closes a dialog, or else drops what she's carrying" {
     _ = driver.press("\x1b")
     expect driver.app.dialog is :closed
   }
+}
+
+fn warning_about(held: Str) -> Text { "The {held} isn't put down. Another q quits without it." }
+
+test "any key between two q's keeps her from quitting with something in her hand" {
+  (opening, held) = each(("\r", "patch"), ("b", "bed"))
+  for key in plain_keys() + alt_keys() + ["\x1b[200~q\x1b[201~"] {
+    var driver = after(opening)
+    expect driver.press("q").contains(warning_about(held))
+    if key == "q" { continue }
+    expect not driver.press(key).contains("isn't put down")
+    if driver.app.hand is not :empty { _ = driver.press("q") }
+    expect not driver.session.has_quit()
+  }
+}
+
+test "however she fills her hand, it takes a warning and a second q to quit" (choices: List<u8>) {
+  var driver = after(each("", "\r", "y", "e!\r", "ppeas\r\r", "fkale\r\r", ">Ay", "b", "B"))
+  all_errands = errands()
+  for choice in choices.first_items(6) { _ = driver.press(all_errands[choice % all_errands.size]) }
+  if driver.app.dialog is not :closed { _ = driver.press(escape) }
+  if driver.app.hand is not :empty {
+    before = copy driver.app
+    held = if before.hand is :bed(_) { "bed" } else { "patch" }
+    expect driver.press("q").contains(warning_about(held)) and not driver.session.has_quit()
+    expect App { ..driver.app, notice: before.notice } == before
+  }
+
+  _ = driver.press("q")
+  expect driver.session.has_quit()
 }
