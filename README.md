@@ -26,6 +26,9 @@ It's best in a terminal of at least 80 by 24 with 256 colors. `?` lists the keys
 7. `<` goes back, `P` shows the planting calendar, and Enter writes it to
    my-garden/calendar-2027.txt. `q` quits.
 
+A patch or bed in your hand isn't saved until it's put down, and nor is an edit to it. So `q` then
+only says so, and a second `q`, as the very next key, quits without it. Ctrl-C quits at once.
+
 In a text field, Alt-Backspace and Alt-D erase a word, and Alt with B, F, ← or → moves by one. Alt
 does nothing else. A terminal sends Alt as an Esc, so **an Esc that arrives together with the next
 key counts as Alt** with that key. If a slow connection swallows an Esc that way, press it again.
@@ -187,7 +190,7 @@ That an accepted plan leaves nothing more to plant is tested on generated garden
 between the patches that stand in for repeats.
 
 That only Enter or Esc closes a dialog that you're typing in, and that Alt does no more than edit
-words, are tested with every ASCII key and the usual special keys.
+words, are tested with every ASCII key and the usual special keys. So is the key between two `q`s.
 
 The rest of the screen and its keys are tested by examples. So is saving, through kills, signals,
 power cuts, a full disk, a damaged file and a second copy of the program, and with 12,000 patches

@@ -38,8 +38,8 @@ pub type Dialog =
 
 pub data Naming { bed: Bed, typed: Text }
 
-// The answer to the last key.
-pub type Notice = quiet | done(Text) | problem(Text)
+// The answer to the last key. `not_put_down` answers a q that would lose what's in her hand.
+pub type Notice = quiet | done(Text) | problem(Text) | not_put_down
 
 pub data App {
   history: History,

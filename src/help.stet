@@ -20,7 +20,7 @@ const left_column = [
   ("", "Beds"),
   ("b B", "draw, redraw"),
   ("r X", "rename, remove"),
-  ("", "Everything is saved as you go"),
+  ("", "What you put down is saved at once"),
   ("u U", "undo, redo"),
   ("q", "quit"),
 ]

@@ -1,12 +1,24 @@
 // What each key does on the map.
 import extra/term_ui as ui
-import extra/tui { Key, Mods }
+import extra/tui { Event, Key, Mods }
+import ./alt
 import ./app { App }
 import ./ground { Direction }
+
+// Sees each key first, even in a dialog. Returns true if the key should go no further.
+pub fn intercept(edit app: App, event: Event) -> Bool {
+  if app.notice is :not_put_down and event is not :key(:char('q'), :plain) { app.notice = :quiet }
+  alt.is_ignored(event)
+}
 
 // Returns false if the key does nothing here.
 pub fn press(edit app: App, key: Key, mods: Mods) -> Bool {
   if mods.has_ctrl or mods.has_alt { return false }
+  if key is :char('q') {
+    quit_or_warn(edit app)
+    return true
+  }
+
   app.notice = :quiet
   if direction_of(key) is some(direction) {
     steer(edit app, direction, is_shifted(key, mods))
@@ -19,6 +31,14 @@ pub fn press(edit app: App, key: Key, mods: Mods) -> Bool {
     } else {
       press_holding(edit app, key)
     }
+}
+
+fn quit_or_warn(edit app: App) {
+  if app.hand is :empty or app.notice is :not_put_down {
+    ui.quit()
+  } else {
+    app.notice = :not_put_down
+  }
 }
 
 fn steer(edit app: App, direction: Direction, with_shift: Bool) {
@@ -86,7 +106,6 @@ fn press_anywhere(edit app: App, key: Key) -> Bool {
     :char('+' | '=') => app.zoom_in()
     :char('-') => app.zoom_out()
     :char('?') => app.dialog = :help
-    :char('q') => ui.quit()
     else => return false
   }
 

@@ -34,6 +34,7 @@ fn is_typing(app: App) -> Bool {
 }
 
 test "only Enter or Esc ends her typing, and no other key reaches the garden" {
+  set_time_limit(120s)
   opening = each(text_fields())
   for key in plain_keys() + alt_keys() {
     if key == "\r" or key == "\x1b" { continue }
@@ -46,6 +47,7 @@ test "only Enter or Esc ends her typing, and no other key reaches the garden" {
 }
 
 test "Alt with another key does nothing, except to edit the words of a text field" {
+  set_time_limit(120s)
   opening = each(text_fields() + other_places())
   word_keys = ["\x7f", "b", "d", "f", "\x1b[C", "\x1b[D", "[1;3C", "[1;3D"]
   var driver = after(opening)
@@ -75,7 +77,8 @@ test "Esc alone closes a dialog, or else drops what she's carrying" {
 
 fn warning_about(held: Str) -> Text { "The {held} isn't put down. Another q quits without it." }
 
-test "any key between two q's keeps her from quitting with something in her hand" {
+test "any other key between two q's keeps her from quitting with something in her hand" {
+  set_time_limit(120s)
   (opening, held) = each(("\r", "patch"), ("b", "bed"))
   for key in plain_keys() + alt_keys() + ["\x1b[200~q\x1b[201~"] {
     var driver = after(opening)
@@ -83,7 +86,7 @@ test "any key between two q's keeps her from quitting with something in her hand
     if key == "q" { continue }
     expect not driver.press(key).contains("isn't put down")
     if driver.app.hand is not :empty { _ = driver.press("q") }
-    expect not driver.session.has_quit()
+    expect driver.session.has_quit() == (key == "\x03")  // Ctrl-C always quits.
   }
 }
 

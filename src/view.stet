@@ -2,7 +2,6 @@
 import zone
 import extra/term_ui as ui
 import extra/tui { Style }
-import ./alt
 import ./app { App, Carried }
 import ./dates
 import ./dialogs
@@ -13,11 +12,12 @@ import ./map
 import ./panel
 import ./timeline
 
+const warning = Style { color: :yellow, bold: true }
 const alarm = Style { color: :red, bold: true }
 
 // This runs again after every key, so it changes the garden only inside a handler.
 pub fn show(edit app: App) {
-  ui.intercept_keys(event => alt.is_ignored(event))
+  ui.intercept_keys(event => keys.intercept(edit app, event))
   ui.on_event(event => event is :key(key, mods) and keys.press(edit app, key, mods))
   title_bar(app)
   ui.canvas(height: :fixed(2), (edit frame) => timeline.draw(edit frame, app))
@@ -59,7 +59,11 @@ fn notice(app: App) {
   match app.notice {
     :quiet => ui.label(advice(app))
     :done(text) => ui.label(text, style: Style { color: :green })
-    :problem(text) => ui.label(text, style: Style { color: :yellow, bold: true })
+    :problem(text) => ui.label(text, style: warning)
+    :not_put_down => {
+      held = if app.hand is :bed(_) { "bed" } else { "patch" }
+      ui.label("The {held} isn't put down. Another q quits without it.", style: warning)
+    }
   }
 }
 
