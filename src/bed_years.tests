@@ -1,0 +1,64 @@
+// These tests change beds by the keys, and look at the years that follow.
+import json
+import time
+import ./beds { Bed }
+import ./driver { Driver, erase }
+import ./garden { Garden }
+import ./helpers { area, north, south }
+import ./storage
+
+fn Driver.beds_in(self, year: time.Year) -> List<Bed> {
+  @app.garden().beds.in_year(year).sorted_by(bed => bed.area.top)
+}
+
+fn Driver.reopened(self) -> Driver {
+  Driver(json.decode_saved<Garden>(storage.to_text(@app.garden())))
+}
+
+// North is drawn in 2027 and South in 2028. The calendar is back in 2027, with the cursor on North.
+fn with_south_from_2028() -> Driver {
+  var driver = Driver()
+  _ = driver.press("b\rNorth\r>JJb\rSouth\r<KK")
+  driver
+}
+
+fn herbs(top: Int) -> Bed { Bed { name: "Herbs", area: area(0, top, 240, 120) } }
+
+test "a bed that was stopped reaches later years once it's moved to free ground" {
+  var first = with_south_from_2028()
+  screen = first.press("JJb\rHerbs\r")
+  var driver = first.reopened()
+  moved = driver.press("JJB{"j".repeat(10)}\r")
+  expect driver.beds_in(2027) == [north(), herbs(400)]
+  for year in 2028..=2029 {
+    expect driver.beds_in(year) == [north(), south(), herbs(400)]
+  }
+
+  expect screen.contains("The change stops at 2028.") and not moved.contains("stops")
+  _ = driver.press("u")
+  expect driver.beds_in(2027) == [north(), herbs(200)]
+  for year in 2028..=2029 { expect driver.beds_in(year) == [north(), south()] }
+}
+
+test "a bed that was stretched too far can still be shortened or removed in later years" {
+  var driver = with_south_from_2028()
+  screen = driver.press("BJJJJJ\r")
+  expect driver.beds_in(2028) == [north(), south()]
+  if each(true, false) {
+    _ = driver.press("BKKK\r")
+    expect driver.beds_in(2028) == [Bed { ..north(), area: area(0, 0, 240, 160) }, south()]
+  } else {
+    _ = driver.press("X")
+    expect driver.beds_in(2028) == [south()]
+  }
+
+  expect screen.contains("The change stops at 2028.")
+}
+
+test "a change stops where she changed that bed herself, and says so with what it leaves outside" {
+  var driver = Driver()
+  _ = driver.press("b\rNorth\rg2028-04-01\rppeas\r\r\r>r{erase}Top\r")
+  expect driver.press("<X").contains("The change stops at 2029. 1 patch is now outside the beds.")
+  expect driver.beds_in(2028).is_empty()
+    and driver.beds_in(2029) == [Bed { ..north(), name: "Top" }]
+}
