@@ -2,7 +2,7 @@
 import json
 import time
 import ./beds { Bed }
-import ./driver { Driver, erase }
+import ./driver { Driver, erase, escape }
 import ./garden { Garden }
 import ./helpers { area, north, south }
 import ./storage
@@ -61,4 +61,40 @@ test "a change stops where she changed that bed herself, and says so with what i
   expect driver.press("<X").contains("The change stops at 2029. 1 patch is now outside the beds.")
   expect driver.beds_in(2028).is_empty()
     and driver.beds_in(2029) == [Bed { ..north(), name: "Top" }]
+}
+
+type Few = Int where 0 <= it <= 2
+type Chore = draw | move | stretch | rename | remove
+data Work { chore: Chore, year: Few, row: Few, reopens: Bool }
+
+test "every later year gets a change, or she's told of the first that doesn't" (works: [Work; 12]) {
+  var driver = with_south_from_2028()
+  for step, work in works {
+    if work.reopens { driver = driver.reopened() }
+    year = 2027 + work.year
+    _ = driver.press("{escape}g{year}\r")
+    driver.app.cursor = area(0, work.row * 200, 20, 20)
+    had = copy driver.app.garden().beds
+    if work.chore is not :draw and driver.app.bed_here() is none { continue }
+    screen = driver.press(match work.chore {
+      :draw => "b\r"
+      :move => "B{"j".repeat(10)}\r"
+      :stretch => "BJJJJJ\r"
+      :rename => "r{erase}Name {step}\r"
+      :remove => "X"
+    })
+
+    came = driver.beds_in(year).filter(bed => not had.in_year(year).has(bed))
+    went = had.in_year(year).filter(bed => not driver.beds_in(year).has(bed))
+    var is_stopped = false
+    for later in year + 1..=2030 {
+      if screen.contains("The change stops at {later}.") { is_stopped = true }
+      now = driver.app.garden().beds.in_year(later)
+      if is_stopped {
+        expect now == had.in_year(later)
+      } else {
+        expect came.all(bed => now.has(bed)) and not went.any(bed => now.has(bed))
+      }
+    }
+  }
 }
