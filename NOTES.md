@@ -1,7 +1,9 @@
 # Notes
 
 ## Open questions
-None.
+- Does a change that all earlier years get too count as my own change in its year? Draw North in a
+  new garden in 2027, so that 2026 has it as well, and then move it in 2026. For now the move goes on
+  through 2027, as it always has, since 2027's North was never different from 2026's.
 
 ## Rules that must always hold
 1. Two crops never hold the same ground on the same day, and free ground is never refused as taken.
@@ -24,6 +26,7 @@ None.
 14. A save never destroys a garden.json that something else has changed, and my own changes are kept
     too.
 15. While I'm typing in a dialog, only Enter or Esc closes it.
+16. A change to a bed reaches every later year, or I'm told where it stops.
 
 ## Other rules
 - A patch is put down inside one bed of the year that it's planted, with room for at least one plant.
@@ -34,10 +37,11 @@ None.
   including the anniversary. After 29 February, it's free again on 1 March. A second sowing of one
   family in the same season is warned about too.
 - Red ground warns, and doesn't forbid planting.
-- Beds can't overlap. A change to them holds from the calendar's year on, and stops at a later year
-  that has changed the same bed or put another on that ground. If nothing was planted or drawn
-  before that year, all earlier years get its beds, so that their crops can be filled in. Drawing
-  in year 0 doesn't count. Once an earlier year has been started, a new bed doesn't reach back.
+- Beds can't overlap. If nothing was planted or drawn before the year of a change to them, all
+  earlier years get its beds, so that their crops can be filled in. Drawing in year 0 doesn't count.
+  Once an earlier year has been started, a new bed doesn't reach back.
+- A year in which I changed a bed stops earlier changes to it, even if I've since changed it back by
+  hand. A change that `u` took back doesn't count.
 - The ground reaches 10 km each way from the starting point, and the calendar from year 0 to 9999.
 - A folder can be open in only one window. Undo has no limit, back to the start of this run.
 - Crops have no list of their own. A crop is offered from its most recently added patch.

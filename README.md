@@ -51,6 +51,15 @@ many, and one `u` undoes it all. A patch that already has a named family keeps i
 has to be corrected one patch at a time. No other edit in the form, new patch or copy changes
 another patch.
 
+## Beds through the years
+A change to a bed holds from the calendar's year on. It stops at the first later year in which you
+changed that bed yourself, or which has another bed on its new ground, and the screen names that
+year. The next change tries again, and the years that it reaches get the bed as it then is.
+
+A garden that was saved by an older version doesn't say which changes were yours. There, a bed that
+already differs in a later year, or is missing from it, counts as changed in that year. Once it has
+been saved again, older versions can't open it.
+
 ## If garden.json changes while it's open
 A syncing tool, a restored backup or a second window can change garden.json. If it no longer holds
 what this window last read or wrote, or can't be read, it's left alone. For the rest of the run your
@@ -151,9 +160,11 @@ the result.
   refused without such a reason, and how the late patch is repeated, are only tested.
 - **Beds.** No change to the beds alters a patch, a rest or the relatives that are found. Once an
   earlier year has a crop, or a change to the beds on record, all earlier years keep their beds. A
-  change is refused only if two beds would overlap. Otherwise its own year gets exactly that change,
-  and no other bed comes or goes in that year or a later one. That the change goes on record, and
-  how far it reaches into later years or back into empty ones, are only tested.
+  change is refused only if two beds would overlap. Otherwise its own year gets exactly that change.
+  Each later year gets the bed as it now is, until the year that's found for it to stop at, and no
+  other bed comes or goes. It stops only where a change of yours to that bed is on record, or another
+  bed is on its new ground. That a change goes on record, that it always stops at such a year, how
+  far it reaches back into empty years, and how an older garden's beds are read, are only tested.
 - **Counts.** A patch's count is its columns times its rows, and those are exactly as many whole
   spacings as fit each way.
 - **Moving dates.** A patch that's moved by whole years keeps its dates, apart from 29 February. One
@@ -181,7 +192,7 @@ These are compared with a plain version, on generated gardens or keys:
 - the days that a crop is offered with, as its patch is cleared, moved, copied and edited
 - the ground that each repeat of a plan chooses, with any row left out
 - the dates that `w` gives, how many crops it moves, and when it's refused
-- which beds each year has, and how many patches a change leaves outside them
+- which beds each year has, where a change stops, and how many patches a change leaves outside them
 - the entries, counts and totals of the printed calendar
 - the saved file, which has to hold the garden as it stands after each action
 - the folder's files, as something else replaces, damages and deletes them between saves

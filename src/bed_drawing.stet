@@ -56,15 +56,19 @@ fn App.change_bed(edit self, before: Bed?, after: Bed?) -> Bool {
   if before == after { return true }
   year = @day.year
   former = @garden().beds
-  @history.change((edit draft) => draft.change_bed(year, before, after)) catch overlap {
+  var stop: time.Year? = none
+  @history.change((edit draft) => stop = draft.change_bed(year, before, after)) catch overlap {
     @notice = :problem("That would overlap {overlap.other.name}.")
     return false
   }
 
+  var warnings = List<Text>()
+  if stop is some(later) { warnings.push("The change stops at {later}.") }
   stranded = @garden().count_stranded(former)
   if stranded > 0 {
-    @notice = :problem("{stranded.with_noun("patch is", "patches are")} now outside the beds.")
+    warnings.push("{stranded.with_noun("patch is", "patches are")} now outside the beds.")
   }
 
+  if not warnings.is_empty() { @notice = :problem(warnings.join(" ")) }
   true
 }

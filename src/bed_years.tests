@@ -63,6 +63,25 @@ test "a change stops where she changed that bed herself, and says so with what i
     and driver.beds_in(2029) == [Bed { ..north(), name: "Top" }]
 }
 
+test "she's still told where a new bed stops if she keeps its offered name" {
+  var driver = with_south_from_2028()
+  expect driver.press("JJb\r{each("", "\r", escape)}").contains("The change stops at 2028.")
+}
+
+test "her own change in a later year holds, even once the bed is the same in both" {
+  var driver = with_south_from_2028()
+  _ = driver.press(">>r{erase}Top\r<<r{erase}Top\r")
+  driver = driver.reopened()
+  expect driver.press("X").contains("The change stops at 2029.")
+  expect driver.beds_in(2028) == [south()] and driver.beds_in(2029)[0].name == "Top"
+}
+
+test "a change that was undone, or that earlier years got too, stops nothing" {
+  var driver = Driver()
+  _ = driver.press("b\rNorth\r{each(">r!\ru<", "Bl\r<")}")
+  expect driver.press("X").contains("Removed North.") and driver.beds_in(2029).is_empty()
+}
+
 type Few = Int where 0 <= it <= 2
 type Chore = draw | move | stretch | rename | remove
 data Work { chore: Chore, year: Few, row: Few, reopens: Bool }

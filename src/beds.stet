@@ -1,6 +1,6 @@
 // The beds, as they were drawn in each year. No patch refers to a bed, so nothing here can move
 // one.
-part beds_proofs
+part beds_proofs, older_beds
 
 import json { Json }
 import time { Year }
@@ -8,31 +8,48 @@ import ./ground { Area }
 
 pub data Bed { name: Text, area: Area }
 
+// A bed as one layout has it. Its id is the same in every year, whatever its name and ground.
+data Drawn { id: Int, name: Text, area: Area }
+
+fn Drawn.of(id: Int, bed: Bed) -> Drawn { Drawn { id, name: bed.name, area: bed.area } }
+fn Drawn.bed(self) -> Bed { Bed { name: @name, area: @area } }
+
 // The beds from one year on, until the next layout.
-type Layout { since: Year, beds: List<Bed> }
+type Layout { since: Year, beds: List<Drawn> }
   where every i in 0..beds.size {
-    every j in 0..i { not beds[i].area.overlaps(beds[j].area) }
+    every j in 0..i {
+      beds[i].id != beds[j].id and not beds[i].area.overlaps(beds[j].area)
+    }
   }
 
-pub type Beds { layouts: List<Layout> }
+// The gardener herself changed the bed with this id in this year.
+data Change { year: Year, id: Int }
+
+pub type Beds { layouts: List<Layout>, changes: List<Change> }
   where every i in 1..layouts.size { layouts[i - 1].since < layouts[i].since }
 
 pub Layout is Json
-pub Beds is Json
+
+pub Beds is Json {
+  version = 2
+  fn upgrade(take old: BedsV1) -> Beds { with_ids(old.layouts) }
+}
 
 // The bed that's already on that ground.
 pub data Overlap { other: Bed }
 
-pub fn Beds.new() -> Beds { Beds { layouts: [] } }
+pub fn Beds.new() -> Beds { Beds { layouts: [], changes: [] } }
 
-pub fn Beds.in_year(self, year: Year) -> List<Bed> {
+pub fn Beds.in_year(self, year: Year) -> List<Bed> { @drawn_in(year).map(drawn => drawn.bed()) }
+
+fn Beds.drawn_in(self, year: Year) -> [Drawn] {
   claim result == beds_in(@layouts, year, [])
 
   if @layouts.last_where(layout => layout.since <= year) is some(layout) { layout.beds } else { [] }
 }
 
 // The beds of the last layout to have begun by this year, or `otherwise` if none has.
-spec fn beds_in(layouts: [Layout], year: Year, otherwise: [Bed]) -> [Bed] {
+spec fn beds_in(layouts: [Layout], year: Year, otherwise: [Drawn]) -> [Drawn] {
   last = layouts.last() else return otherwise
   if last.since <= year { last.beds } else { beds_in(layouts[..layouts.size - 1], year, otherwise) }
 }
@@ -50,7 +67,7 @@ pub fn Beds.reach_back(edit self, year: Year) {
     @in_year(any_year) == (old self).in_year(max(any_year, year))
   }
 
-  first = Layout { since: 0, beds: @in_year(year) }
+  first = Layout { since: 0, beds: @drawn_in(year) }
   prove every y: Year {
     beds_in([first] + @layouts.filter(layout => layout.since >= max(year, 1)), y, [])
       == beds_in(@layouts, max(y, year), [])
@@ -59,6 +76,9 @@ pub fn Beds.reach_back(edit self, year: Year) {
   }
 
   @layouts = [first] + @layouts.filter(layout => layout.since >= max(year, 1))
+
+  // No bed differs here from the year before any more, so this year stops no change.
+  @changes.retain(change => change.year > year)
 }
 
 // Returns the bed that has all of the area in it.
@@ -66,9 +86,9 @@ pub fn Beds.around(self, area: Area, year: Year) -> Bed? {
   @in_year(year).first_where(bed => bed.area.contains(area))
 }
 
-// Replaces `before` with `after` from this year on. Leave out one to add or remove a bed. A later
-// year with a layout of its own gets the change too, up to the first in which it makes no sense.
-pub fn Beds.change(edit self, year: Year, before: Bed?, after: Bed?) {
+// Replaces `before` with `after` from this year on. Leave out one to add or remove a bed. Returns
+// the later year at which the change stops, if there's one.
+pub fn Beds.change(edit self, year: Year, before: Bed?, after: Bed?) -> Year? {
   require has_or_none(@in_year(year), before)
 
   // It's refused only if another of this year's beds is on that ground.
@@ -90,20 +110,40 @@ pub fn Beds.change(edit self, year: Year, before: Bed?, after: Bed?) {
     }
   }
 
-  // No other bed comes or goes, in any year.
-  claim every any_year: Year {
-    every bed: Bed {
-      before == some(bed)
-        or after == some(bed)
-        or @in_year(any_year).has(bed) == (old self).in_year(any_year).has(bed)
+  // Each year until it stops gets the bed as it now is, and no other bed comes or goes.
+  spec which = (old self).id_of(year, before)
+  claim if succeeds {
+    every later: Year {
+      every drawn: Drawn {
+        if later >= year {
+          @drawn_in(later).has(drawn)
+            == if drawn.id == which and is_reached(later, result) {
+              after == some(drawn.bed())
+            } else {
+              (old self).drawn_in(later).has(drawn)
+            }
+        }
+      }
     }
   }
 
-  current = @in_year(year)
-  if obstacle(current, before, after) is some(other) { fail Overlap { other } }
+  // It stops only where she has changed that bed herself, or another bed is on its new ground.
+  claim if succeeds and result is some(end) { end > year and may_stop(old self, end, which, after) }
 
-  var layouts = @layouts.filter(layout => layout.since < year), is_spreading = true
-  layouts.push(Layout { since: year, beds: replaced(current, before, after) })
+  // It never replaces a change of her own in a later year.
+  claim if succeeds {
+    every layout in old @layouts {
+      if layout.since > year and (old @changes).has(Change { year: layout.since, id: which }) {
+        not is_reached(layout.since, result)
+      }
+    }
+  }
+
+  if obstacle(@in_year(year), before, after) is some(other) { fail Overlap { other } }
+
+  (id, current) = (@id_of(year, before), @drawn_in(year))
+  var layouts = @layouts.filter(layout => layout.since < year), stop: Year? = none
+  layouts.push(Layout { since: year, beds: replaced(current, id, after) })
   laters = @layouts.filter(layout => layout.since > year)
 
   // The two filters lose nothing that the years on each side depend on. The loop then keeps the
@@ -120,28 +160,89 @@ pub fn Beds.change(edit self, year: Year, before: Bed?, after: Bed?) {
     only_later_count(@layouts, year, y)
   }
 
+  proof laters_are_in_order(@layouts, year)
   for at, later in laters {
     invariant every y: Year {
       if y < year { beds_in(layouts, y, []) == beds_in(@layouts, y, []) }
     }
 
-    invariant beds_in(layouts, year, []) == replaced(current, before, after)
+    invariant beds_in(layouts, year, []) == replaced(current, id, after)
     invariant every y: Year {
-      every bed: Bed {
-        if y >= year and before != some(bed) and after != some(bed) {
-          beds_in(layouts, y, []).has(bed) == beds_in(laters[..at], y, current).has(bed)
+      every drawn: Drawn {
+        if y >= year {
+          beds_in(layouts, y, []).has(drawn)
+            == if drawn.id == id and is_reached(y, stop) {
+              after == some(drawn.bed())
+            } else {
+              beds_in(laters[..at], y, current).has(drawn)
+            }
         }
       }
     }
 
-    is_spreading = is_spreading
-      and has_or_none(later.beds, before)
-      and obstacle(later.beds, before, after) is none
-    beds = if is_spreading { replaced(later.beds, before, after) } else { later.beds }
+    invariant if stop is some(end) {
+      end > year
+        and may_stop(self, end, id, after)
+        and every i in at..laters.size { end < laters[i].since }
+    }
+
+    invariant every i in 0..at {
+      if @changes.has(Change { year: laters[i].since, id }) {
+        not is_reached(laters[i].since, stop)
+      }
+    }
+
+    proof has_its_own_year(@layouts, later)
+    if stop is none and @stops_at(later, id, after) { stop = later.since }
+    beds = if stop is none { replaced(later.beds, id, after) } else { later.beds }
     layouts.push(Layout { since: later.since, beds })
   }
 
   @layouts = layouts
+  @changes.push_unique(Change { year, id })
+  stop
+}
+
+spec fn is_reached(year: Year, stop: Year?) -> Bool {
+  if stop is some(end) { year < end } else { true }
+}
+
+spec fn may_stop(beds: Beds, year: Year, id: Int, after: Bed?) -> Bool {
+  beds.changes.has(Change { year, id })
+    or (after is some(bed) and any other in beds_in(beds.layouts, year, []) {
+      other.id != id and other.area.overlaps(bed.area)
+    })
+}
+
+// Returns the id of one of this year's beds, or else one that no bed has had.
+fn Beds.id_of(self, year: Year, bed: Bed?) -> Int {
+  require has_or_none(@in_year(year), bed)
+
+  claim every drawn in @drawn_in(year) { (drawn.id == result) == (bed == some(drawn.bed())) }
+  claim if bed is none {
+    every layout in @layouts {
+      every drawn in layout.beds { drawn.id != result }
+    }
+  }
+
+  if @drawn_in(year).first_where(drawn => bed == some(drawn.bed())) is some(drawn) {
+    return drawn.id
+  }
+
+  var id = 0
+  while @has_used(id) { id += 1 }
+  id
+}
+
+fn Beds.has_used(self, id: Int) -> Bool {
+  @layouts.any(layout => layout.beds.any(drawn => drawn.id == id))
+    or @changes.any(change => change.id == id)
+}
+
+fn Beds.stops_at(self, later: Layout, id: Int, after: Bed?) -> Bool {
+  @changes.has(Change { year: later.since, id })
+    or (after is some(bed)
+      and later.beds.any(other => other.id != id and other.area.overlaps(bed.area)))
 }
 
 fn has_or_none(beds: [Bed], bed: Bed?) -> Bool { beds.has(bed else return true) }
@@ -152,12 +253,12 @@ pub fn obstacle(beds: [Bed], before: Bed?, after: Bed?) -> Bed? {
   beds.first_where(bed => before != some(bed) and bed.area.overlaps(area))
 }
 
-fn replaced(beds: [Bed], before: Bed?, after: Bed?) -> List<Bed> {
-  claim every bed: Bed {
-    result.has(bed) == (after == some(bed) or (beds.has(bed) and before != some(bed)))
+fn replaced(beds: [Drawn], id: Int, after: Bed?) -> List<Drawn> {
+  claim every drawn: Drawn {
+    result.has(drawn) == if drawn.id == id { after == some(drawn.bed()) } else { beds.has(drawn) }
   }
 
-  var kept = beds.filter(bed => before != some(bed))
-  if after is some(bed) { kept.push(bed) }
+  var kept = beds.filter(drawn => drawn.id != id)
+  if after is some(bed) { kept.push(Drawn.of(id, bed)) }
   kept
 }

@@ -34,13 +34,19 @@ test "each year has the beds that a plain list for every year gives" (drawings: 
     if model[year].is_in_the_way(which, after) {
       expect beds.change(2025 + year, before, after) fails Overlap { .. }
     } else {
-      beds.change(2025 + year, before, after)
+      var stop: Year? = none
       model[year].set(which, after)
       model[year].changed.add(which)
       for later in year + 1..model.size {
-        if model[later].changed.has(which) or model[later].is_in_the_way(which, after) { break }
+        if model[later].changed.has(which) or model[later].is_in_the_way(which, after) {
+          stop = 2025 + later
+          break
+        }
+
         model[later].set(which, after)
       }
+
+      expect beds.change(2025 + year, before, after) == stop
     }
 
     for at, expected in model {

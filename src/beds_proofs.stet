@@ -37,3 +37,24 @@ proof fn first_stands_in(layouts: [Layout], first: Layout, split: Year, year: Ye
     }
   }
 }
+
+// The year in which a layout begins has its beds.
+proof fn has_its_own_year(layouts: [Layout], layout: Layout) {
+  require layouts.has(layout),
+    every i in 1..layouts.size { layouts[i - 1].since < layouts[i].since }
+
+  claim beds_in(layouts, layout.since, []) == layout.beds
+
+  if layouts.last() != layout { has_its_own_year(layouts[..layouts.size - 1], layout) }
+}
+
+proof fn laters_are_in_order(layouts: [Layout], split: Year) {
+  require every i in 1..layouts.size { layouts[i - 1].since < layouts[i].since }
+
+  spec laters = layouts.filter(layout => layout.since > split)
+  claim every i in 0..laters.size {
+    every j in 0..i { laters[j].since < laters[i].since }
+  }
+
+  if layouts.size > 0 { laters_are_in_order(layouts[..layouts.size - 1], split) }
+}

@@ -53,8 +53,8 @@ test "a year's calendar, from patches that were entered out of order" {
 test "each year names the beds that it had" {
   var garden = garden_with([crop("Garlic", :allium, "2026-10-15", "2028-07-10")])
   wider = Bed { name: "Wider", area: area(-50, 0, 350, 120) }
-  garden.change_bed(2027, home_bed(), wider)
-  garden.change_bed(2028, wider, none)
+  _ = garden.change_bed(2027, home_bed(), wider)
+  _ = garden.change_bed(2028, wider, none)
   expect text(garden, 2026).contains("Home: 1 × 1 m, 0 m from the left")
   expect text(garden, 2027).contains("Wider: 1 × 1 m, 0.5 m from the left")
   expect text(garden, 2028).contains("Outside the beds: 1 × 1 m at 0, 0 m")

@@ -30,7 +30,11 @@ fn box(edit app: App, title: Str, hint: Str, children: fn(edit App)) {
   ui.dialog(title, title, width: :fixed(60), () => {
     children(edit app)
     ui.label(hint, style: muted)
-    if ui.is_pressed(:escape) { (app.dialog, app.notice) = (:closed, :quiet) }
+    if ui.is_pressed(:escape) {
+      // A bed that's being named is already down, so what was said about that still holds.
+      if app.dialog is not :bed_name(_) { app.notice = :quiet }
+      app.dialog = :closed
+    }
   })
 }
 

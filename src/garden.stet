@@ -133,8 +133,9 @@ pub fn Garden.count_stranded(self, former: Beds) -> Size {
   })
 }
 
-// Draws, redraws, renames or removes a bed, from this year on.
-pub fn Garden.change_bed(edit self, year: Year, before: Bed?, after: Bed?) {
+// Draws, redraws, renames or removes a bed, from this year on. Returns the later year at which that
+// stops, if there's one.
+pub fn Garden.change_bed(edit self, year: Year, before: Bed?, after: Bed?) -> Year? {
   // The soil remembers the same crops in the same places.
   claim identical(self, Garden { ..old self, beds: @beds })
 
@@ -156,11 +157,12 @@ pub fn Garden.change_bed(edit self, year: Year, before: Bed?, after: Bed?) {
 
   has_past =
     @plantings.patches.any(patch => patch.stay.first.year < year) or @beds.were_changed_before(year)
-  @beds.change(year, before, after)
+  stop = @beds.change(year, before, after)
 
   // With no past to preserve, the beds reach back too, so that the gardener can draw them today and
   // then fill in what they grew last year.
   if not has_past { @beds.reach_back(year) }
+  stop
 }
 
 pub fn Garden.rest(self, family: Family) -> RestYears {

@@ -7,7 +7,7 @@ fn names_in(garden: Garden, year: Year) -> List<Text> {
 
 test "a patch has to be in one bed, with room for a plant, on free ground" {
   var garden = garden_with([peas()])
-  garden.change_bed(2027, none, Bed { name: "Next door", area: area(300, 0, 100, 100) })
+  _ = garden.change_bed(2027, none, Bed { name: "Next door", area: area(300, 0, 100, 100) })
   expect garden.plant(Patch { ..lettuce(), area: area(250, 0, 100, 100) }) fails :outside_beds
   expect garden.plant(Patch { ..lettuce(), area: area(0, 0, 20, 100) }) fails :no_room_for_a_plant
   expect garden.plant(peas()) fails Refusal.taken(peas())
@@ -47,7 +47,7 @@ test "beds can't overlap, though a bed can be redrawn over itself" {
   var garden = garden_with([])
   shifted = Bed { name: "Shifted", area: area(10, 0, 300, 120) }
   expect garden.change_bed(2027, none, shifted) fails Overlap { other: home_bed() }
-  garden.change_bed(2027, home_bed(), shifted)
+  _ = garden.change_bed(2027, home_bed(), shifted)
   expect garden.beds.in_year(2027) == [shifted]
 }
 
@@ -59,16 +59,16 @@ test "the first beds are there in earlier years too, so that the past can be fil
 
 test "an earlier year keeps the beds that it had" {
   var garden = garden_with([peas()])
-  garden.change_bed(2028, home_bed(), Bed { ..home_bed(), name: "Renamed" })
+  _ = garden.change_bed(2028, home_bed(), Bed { ..home_bed(), name: "Renamed" })
   expect names_in(garden, 2027) == ["Home"] and names_in(garden, 2040) == ["Renamed"]
 }
 
 test "an earlier year keeps its beds after its last crop is deleted" {
   var garden = garden_with([peas()])
   renamed = Bed { ..home_bed(), name: "Renamed" }
-  garden.change_bed(2028, home_bed(), renamed)
+  _ = garden.change_bed(2028, home_bed(), renamed)
   garden.plantings.remove(0)
-  garden.change_bed(2030, renamed, Bed { ..renamed, name: "Latest" })
+  _ = garden.change_bed(2030, renamed, Bed { ..renamed, name: "Latest" })
   expect names_in(garden, 2027) == ["Home"] and names_in(garden, 2028) == ["Renamed"]
   expect names_in(garden, 2030) == ["Latest"]
 }
@@ -94,7 +94,7 @@ test "a change to the beds reaches back only if no earlier year has any of her w
     }
 
     after: Bed? = if work.chore is :draw { Bed { name: "Bed {number}", area: place } } else { none }
-    garden.change_bed(year, before, after)
+    _ = garden.change_bed(year, before, after)
     expect garden.beds.around(place, year) == after
     has_past = worked_in.any(other => other < year)
     for earlier in 2024..year {
@@ -106,10 +106,10 @@ test "a change to the beds reaches back only if no earlier year has any of her w
 
 test "a change reaches later layouts, unless they've used that ground or changed that bed" {
   var garden = garden_with([peas()])
-  garden.change_bed(2029, home_bed(), Bed { name: "Wide", area: area(0, 0, 500, 120) })
-  garden.change_bed(2028, none, Bed { name: "South", area: area(0, 200, 100, 100) })
-  garden.change_bed(2028, none, Bed { name: "East", area: area(400, 0, 100, 100) })
-  garden.change_bed(2028, home_bed(), none)
+  _ = garden.change_bed(2029, home_bed(), Bed { name: "Wide", area: area(0, 0, 500, 120) })
+  _ = garden.change_bed(2028, none, Bed { name: "South", area: area(0, 200, 100, 100) })
+  _ = garden.change_bed(2028, none, Bed { name: "East", area: area(400, 0, 100, 100) })
+  _ = garden.change_bed(2028, home_bed(), none)
   expect names_in(garden, 2027) == ["Home"]
   expect names_in(garden, 2028) == ["East", "South"]
   expect names_in(garden, 2029) == ["South", "Wide"]
@@ -117,7 +117,7 @@ test "a change reaches later layouts, unless they've used that ground or changed
 
 test "a patch that's left outside the beds stays, and can still be edited" {
   var garden = garden_with([peas()])
-  garden.change_bed(2027, home_bed(), none)
+  _ = garden.change_bed(2027, home_bed(), none)
   longer = Patch { ..peas(), stay: stay("2027-04-01", "2027-07-15") }
   garden.plant(longer, replacing: 0)
   expect garden.plantings.patches == [longer] and garden.bed_of(longer) is none
@@ -125,7 +125,7 @@ test "a patch that's left outside the beds stays, and can still be edited" {
 
 test "a patch can't be put off to a year in which its bed is gone" {
   var garden = garden_with([peas()])
-  garden.change_bed(2028, home_bed(), none)
+  _ = garden.change_bed(2028, home_bed(), none)
   next_year = Patch { ..peas(), stay: stay("2028-04-01", "2028-06-30") }
   expect garden.plant(next_year, replacing: 0) fails :outside_beds
 }

@@ -43,7 +43,7 @@ pub fn garden_with(patches: [Patch]) -> Garden { garden_of([home_bed()], patches
 pub fn garden_of(beds: [Bed], patches: [Patch]) -> Garden {
   var garden = Garden {}
   for bed in beds {
-    garden.change_bed(2027, none, bed) catch _ { panic("{bed.name} can't go there") }
+    _ = garden.change_bed(2027, none, bed) catch _ { panic("{bed.name} can't go there") }
   }
 
   for patch in patches {

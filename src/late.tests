@@ -34,7 +34,7 @@ test "a follow-on crop can't be moved into a patch that stays, but it can pass o
 test "only a first day that moves into a new year needs a bed" {
   kale = crop("Kale", :brassica, "2027-07-01", "2027-12-28")
   var garden = garden_with([peas(), kale])
-  garden.change_bed(each(2027, 2028), home_bed(), none)
+  _ = garden.change_bed(each(2027, 2028), home_bed(), none)
   expect give_week(edit garden, 0) == 1
   expect give_week(edit garden, 1) == 0
   expect stays(garden)[1] == stay("2027-07-08", "2028-01-11")
@@ -128,7 +128,7 @@ test "another week does what a plain version does, for each patch in turn" (sowi
   start = day(each("2027-12-10", "2028-02-15", "9999-12-01"))
   var garden = garden_from(start, sowings.first_items(12))
   if each(false, true) {
-    garden.change_bed(2028, home_bed(), Bed { ..home_bed(), area: area(0, 0, 150, 120) })
+    _ = garden.change_bed(2028, home_bed(), Bed { ..home_bed(), area: area(0, 0, 150, 120) })
   }
 
   for index in 0..garden.plantings.patches.size {

@@ -69,9 +69,11 @@ pub fn Sowing.patch(self) -> Patch {
 pub fn small_garden(sowings: [Sowing]) -> Garden {
   field = Bed { name: "Field", area: area(-3, -2, 9, 9) }
   var garden = garden_of([field], [Sowing.first().patch()])
-  garden.change_bed(2028, field, none) catch _ { panic("removing is never refused") }
+  _ = garden.change_bed(2028, field, none) catch _ { panic("removing is never refused") }
   for place in [area(-3, 1, 3, 2), area(0, -2, 2, 4), area(-3, -2, 3, 3)] {
-    garden.change_bed(2028, none, Bed { name: "Bed", area: place }) catch _ { panic("it's free") }
+    _ = garden.change_bed(2028, none, Bed { name: "Bed", area: place }) catch _ {
+      panic("it's free")
+    }
   }
 
   for sowing in sowings.first_items(24) {

@@ -36,7 +36,7 @@ test "a crop in between doesn't hide a relative, and isn't one" {
 
 test "only the soil that grew the relative is blamed, however the bed is redrawn" {
   var garden = garden_with([cabbage()])
-  garden.change_bed(2027, home_bed(), Bed { name: "New", area: area(90, 0, 300, 120) })
+  _ = garden.change_bed(2027, home_bed(), Bed { name: "New", area: area(90, 0, 300, 120) })
   expect warning(garden, Patch { ..kale("2027-05-01"), area: area(90, 0, 50, 50) }) == cabbage()
   expect warning(garden, Patch { ..kale("2027-05-01"), area: area(100, 0, 50, 50) }) is none
 }

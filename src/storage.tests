@@ -1,6 +1,6 @@
 import system { FakeDisk }
 import ./beds { Bed }
-import ./helpers { garden_with, home_bed, lettuce, peas }
+import ./helpers { area, garden_with, home_bed, lettuce, north, peas, south }
 import ./patch { Patch }
 
 with Fs, Disk, FileInfo, FileControl = FakeDisk.new()
@@ -42,7 +42,7 @@ test "a file that breaks a rule, or has a field that a save would drop, is refus
 test "a power cut in a save leaves the old garden or the new one" {
   before = garden_with([peas()])
   var after = garden_with([peas(), lettuce()])
-  after.change_bed(2028, home_bed(), Bed { ..home_bed(), name: "Renamed" })
+  _ = after.change_bed(2028, home_bed(), Bed { ..home_bed(), name: "Renamed" })
   var file = GardenFile()
   file.save(".", before)
   Disk.power_loss_after = each(0..10)
@@ -82,4 +82,29 @@ test "saves that fail at any step aren't taken for something else's change" {
   file.save(".", last)
   expect file.name() == if is_replaced { "garden-conflict-1.json" } else { "garden.json" }
   expect Fs.files[file.name()] == to_text(last)
+}
+
+data OlderLayout { since: Int, beds: List<Bed> }
+OlderLayout is json.Json
+
+// What a later year may have of North.
+fn norths() -> List<List<Bed>> {
+  [[], [north()], [Bed { ..north(), name: "Top" }], [Bed { ..north(), area: area(0, 0, 240, 160) }]]
+}
+
+test "in an older garden, a bed that differs in a later year counts as changed there" {
+  years = [[north()], each(norths()), each(norths())].map(beds => beds + [south()])
+  layouts = List.filled_by(3, at => json.encode(OlderLayout { since: 2027 + at, beds: years[at] }))
+  io.save("garden.json", `{"beds": {"layouts": [` + layouts.join(", ") + `]}}`)
+  var garden = load(".") else panic("it was just saved")
+  if each(false, true) { garden = json.decode_saved<Garden>(to_text(garden)) }
+  for at, beds in years { expect garden.beds.in_year(2027 + at) == beds }
+
+  differs = years.find_where(beds => not beds.has(north()))
+  expect garden.change_bed(2027, north(), none) == differs.map(at => 2027 + at)
+  expect garden.change_bed(2027, south(), none) is none
+  for at, beds in years {
+    is_reached = at < (differs else years.size)
+    expect garden.beds.in_year(2027 + at) == beds.filter(bed => bed != south() and not is_reached)
+  }
 }
