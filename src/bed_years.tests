@@ -82,6 +82,12 @@ test "a change that was undone, or that earlier years got too, stops nothing" {
   expect driver.press("X").contains("Removed North.") and driver.beds_in(2029).is_empty()
 }
 
+test "a bed isn't offered a name that a later year has" {
+  var driver = Driver()
+  _ = driver.press("b\r\r>JJb\r\r<JJb\r\r")
+  expect driver.beds_in(2028).map(bed => bed.name) == ["Bed 1", "Bed 2", "Bed 3"]
+}
+
 type Few = Int where 0 <= it <= 2
 type Chore = draw | move | stretch | rename | remove
 data Work { chore: Chore, year: Few, row: Few, reopens: Bool }
