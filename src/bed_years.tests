@@ -123,3 +123,22 @@ test "every later year gets a change, or she's told of the first that doesn't" (
     }
   }
 }
+
+test "the offered name has the lowest number that no bed has in any year" (works: [Work; 12]) {
+  var driver = Driver()
+  for work in works {
+    _ = driver.press("g{2027 + work.year}\r")
+    driver.app.cursor = area(0, work.row * 200, 20, 20)
+    if driver.app.bed_here() is none {
+      _ = driver.press("b\r\r")
+    } else {
+      _ = driver.press(if work.chore is :rename { "r{erase}Bed {work.row + 1}\r" } else { "X" })
+    }
+
+    names = [2026, 2027, 2028, 2029].flat_map(year => driver.beds_in(year).map(bed => bed.name))
+    lowest = List.filled_by(20, at => "Bed {at + 1}").first_where(name => not names.has(name))
+    _ = driver.press("g{2027 + work.row}\rb")
+    expect driver.app.hand is :bed(sketch) and lowest == sketch.bed.name
+    _ = driver.press(escape)
+  }
+}
