@@ -52,6 +52,9 @@ has to be corrected one patch at a time. No other edit in the form, new patch or
 another patch.
 
 ## Beds through the years
+A new bed is offered the name "Bed N", with the lowest N that no bed has in any year. Names that you
+type may repeat.
+
 A change to a bed holds from the calendar's year on. It stops at the first later year in which you
 changed that bed yourself, or which has another bed on its new ground, and the screen names that
 year. The next change tries again, and the years that it reaches get the bed as it then is.
@@ -193,6 +196,7 @@ These are compared with a plain version, on generated gardens or keys:
 - the ground that each repeat of a plan chooses, with any row left out
 - the dates that `w` gives, how many crops it moves, and when it's refused
 - which beds each year has, where a change stops, and how many patches a change leaves outside them
+- the name that a new bed is offered
 - the entries, counts and totals of the printed calendar
 - the saved file, which has to hold the garden as it stands after each action
 - the folder's files, as something else replaces, damages and deletes them between saves

@@ -7,9 +7,8 @@ pub data Sketch { bed: Bed, original: Bed? }
 pub fn App.start_bed(edit self) {
   (left, top) = (@cursor.left, @cursor.top)
   area = Area.of(left, top, left + 240, top + 120) else @cursor
-  beds = @beds()
   var number = 1
-  while beds.any(bed => bed.name == "Bed {number}") { number += 1 }
+  while @garden().beds.has_name("Bed {number}") { number += 1 }
   @hand = :bed(Sketch { bed: Bed { name: "Bed {number}", area }, original: none })
 }
 

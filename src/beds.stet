@@ -54,6 +54,11 @@ spec fn beds_in(layouts: [Layout], year: Year, otherwise: [Drawn]) -> [Drawn] {
   if last.since <= year { last.beds } else { beds_in(layouts[..layouts.size - 1], year, otherwise) }
 }
 
+// Whether a bed of any year has this name.
+pub fn Beds.has_name(self, name: Str) -> Bool {
+  @layouts.any(layout => layout.beds.any(drawn => drawn.name == name))
+}
+
 // Whether the gardener has changed the beds in an earlier year. The layout of year 0 doesn't count,
 // since that's where `reach_back` puts its copy.
 pub fn Beds.were_changed_before(self, year: Year) -> Bool {
