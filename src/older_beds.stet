@@ -30,5 +30,6 @@ fn with_ids(older: [LayoutV1]) -> Beds {
   Beds { layouts, changes }
 }
 
-// This will do for an id, since no two beds of one layout have the same top left corner.
+// This will do for an id, since no two beds of one layout have the same top left corner. If two
+// of different years do, the first has been changed in between, so no change reaches both.
 fn corner_number(area: Area) -> Int { area.top * 2_000_001 + area.left }
