@@ -53,6 +53,7 @@ def check(folder, beds, corners, with_ground, **options):
         else:
             press("y", "! Kale grew here")
             timed("a", "There's no good ground")
+        press("\x1b", "q quit")  # One q quits only with empty hands.
 
 
 check("square", [area(0, 0, 120 * 150, 100 * 150)], grid(120, 100), 0)
