@@ -2,8 +2,8 @@
 
 ## Open questions
 - Does a change that all earlier years get too count as my own change in its year? Draw North in a
-  new garden in 2027, so that 2026 has it as well, and then move it in 2026. For now the move goes on
-  through 2027, as it always has, since 2027's North was never different from 2026's.
+  new garden in 2027, so that 2026 has it as well, and then move it in 2026. For now the move goes
+  on through 2027, as it always has, since 2027's North was never different from 2026's.
 
 ## Rules that must always hold
 1. Two crops never hold the same ground on the same day, and free ground is never refused as taken.

@@ -73,8 +73,8 @@ Each file is a whole garden, and nothing merges them. Quit, and then:
 - **To go on with garden.json,** open the garden as usual. The other file is ignored.
 - **To go on with your own work,** move garden.json somewhere safe, and rename
   garden-conflict-N.json to garden.json.
-- **To look at both,** copy garden-conflict-N.json to garden.json in a folder of its own, and open or
-  print that folder.
+- **To look at both,** copy garden-conflict-N.json to garden.json in a folder of its own, and open
+  or print that folder.
 
 The file is checked just before each save takes its place, but those are two steps. **A replacement
 that lands during the save itself, in the instant after that check, is still overwritten.**
@@ -165,9 +165,10 @@ the result.
   earlier year has a crop, or a change to the beds on record, all earlier years keep their beds. A
   change is refused only if two beds would overlap. Otherwise its own year gets exactly that change.
   Each later year gets the bed as it now is, until the year that's found for it to stop at, and no
-  other bed comes or goes. It stops only where a change of yours to that bed is on record, or another
-  bed is on its new ground. That a change goes on record, that it always stops at such a year, how
-  far it reaches back into empty years, and how an older garden's beds are read, are only tested.
+  other bed comes or goes. It stops only where a change of yours to that bed is on record, or
+  another bed is on its new ground. That a change goes on record, that it always stops at such a
+  year, how far it reaches back into empty years, and how an older garden's beds are read, are only
+  tested.
 - **Counts.** A patch's count is its columns times its rows, and those are exactly as many whole
   spacings as fit each way.
 - **Moving dates.** A patch that's moved by whole years keeps its dates, apart from 29 February. One
