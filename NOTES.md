@@ -1,10 +1,5 @@
 # Notes
 
-## Open questions
-- Does a change that all earlier years get too count as my own change in its year? Draw North in a
-  new garden in 2027, so that 2026 has it as well, and then move it in 2026. For now the move goes
-  on through 2027, as it always has, since 2027's North was never different from 2026's.
-
 ## Rules that must always hold
 1. Two crops never hold the same ground on the same day, and free ground is never refused as taken.
 2. Ground turns red exactly where a relative of the patch that I'm carrying grew too recently, even
@@ -41,7 +36,7 @@
   earlier years get its beds, so that their crops can be filled in. Drawing in year 0 doesn't count.
   Once an earlier year has been started, a new bed doesn't reach back.
 - A year in which I changed a bed stops earlier changes to it, even if I've since changed it back by
-  hand. A change that `u` took back doesn't count.
+  hand. A change that `u` took back doesn't count, and nor does one that all earlier years got too.
 - The ground reaches 10 km each way from the starting point, and the calendar from year 0 to 9999.
 - A folder can be open in only one window. Undo has no limit, back to the start of this run.
 - Crops have no list of their own. A crop is offered from its most recently added patch.
