@@ -1,7 +1,7 @@
 // These tests type keys, as the gardener would.
 import json
 import ./dates { Stay }
-import ./driver { Driver, down, erase, errands, escape, left, right }
+import ./driver { Driver, down, erase, errands, escape, left, on_the_peas, right }
 import ./helpers { area, crop, garden_with, home_bed, lettuce, peas, share_soil, stay }
 import ./storage
 
@@ -399,6 +399,13 @@ test "a rest is changed for the chosen family alone, and stops at none" {
       else => family.usual_rest
     }
   }
+}
+
+test "a rest stops at 99 years, and a key that changes nothing isn't a step to undo" {
+  var driver = on_the_peas()
+  expect driver.press("R{right.repeat(100)}").contains("Onion family        99 years")
+  _ = driver.press("{escape}u")
+  expect driver.app.garden().rest(:allium) == 98
 }
 
 test "no keys put two crops on one spot, or let a change to the beds touch a patch" (

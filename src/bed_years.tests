@@ -2,9 +2,9 @@
 import json
 import time
 import ./beds { Bed }
-import ./driver { Driver, erase, escape }
+import ./driver { Driver, erase, escape, on_the_peas }
 import ./garden { Garden }
-import ./helpers { area, north, south }
+import ./helpers { area, north, south, square }
 import ./storage
 
 fn Driver.beds_in(self, year: time.Year) -> List<Bed> {
@@ -80,6 +80,45 @@ test "a change that was undone, or that earlier years got too, stops nothing" {
   var driver = Driver()
   _ = driver.press("b\rNorth\r{each(">r!\ru<", "Bl\r<")}")
   expect driver.press("X").contains("Removed North.") and driver.beds_in(2029).is_empty()
+}
+
+test "a bed that all earlier years got is moved in every year, with no stop" {
+  var driver = Driver()
+  expect not driver.press("b\rNorth\r<Bl\r").contains("stops")
+  for year in 2025..=2028 {
+    expect driver.beds_in(year) == [Bed { ..north(), area: area(20, 0, 240, 120) }]
+  }
+}
+
+test "a blank name leaves a bed's name as it was" {
+  var driver = on_the_peas()
+  expect driver.press("r{erase}   \ru").contains("Nothing to undo.")
+  expect driver.beds_in(2027) == [north()]
+}
+
+test "in an older garden, a new name holds until the year in which the bed had been moved" {
+  saved = """
+    \{"beds": \{"layouts": [
+      \{"since": 0, "beds": [
+        \{"name": "West", "area": \{"left": -240, "top": -120, "right": 0, "bottom": 0}}]},
+      \{"since": 2029, "beds": [
+        \{"name": "West", "area": \{"left": -240, "top": -120, "right": 0, "bottom": 0}},
+        \{"name": "East", "area": \{"left": 100, "top": 0, "right": 340, "bottom": 120}}]},
+      \{"since": 2031, "beds": [
+        \{"name": "West", "area": \{"left": -260, "top": -120, "right": -20, "bottom": 0}},
+        \{"name": "East", "area": \{"left": 100, "top": 0, "right": 340, "bottom": 120}}]}
+    ]}}
+    """
+  var garden = json.decode_saved<Garden>(saved)
+  garden.plant(square("Peas", "2027-04-01", -240, -120))
+  var driver = Driver(garden)
+  expect driver.press(">hkr{erase}Shed\r").contains("The change stops at 2031.")
+
+  west = Bed { name: "West", area: area(-240, -120, 240, 120) }
+  (shed, east) = (Bed { ..west, name: "Shed" }, Bed { name: "East", area: area(100, 0, 240, 120) })
+  expect driver.beds_in(2027) == [west] and driver.beds_in(2028) == [shed]
+  for year in 2029..=2030 { expect driver.beds_in(year) == [shed, east] }
+  expect driver.beds_in(2031) == [Bed { ..west, area: area(-260, -120, 240, 120) }, east]
 }
 
 test "a bed isn't offered a name that a later year has" {

@@ -5,7 +5,7 @@ import ./alt
 import ./app { App }
 import ./crops { Crop }
 import ./garden { Garden }
-import ./helpers { day }
+import ./helpers { day, garden_of, north, peas }
 import ./view
 
 pub const escape = "\x1b[27u"
@@ -20,6 +20,9 @@ pub data Driver { app: App, session: ui.Session }
 pub fn Driver.new(garden: Garden = Garden {}) -> Driver {
   Driver { app: App(garden, day("2027-05-01")), session: ui.Session.new((80, 24)) }
 }
+
+// The garden has North, with peas in its corner.
+pub fn on_the_peas() -> Driver { Driver(garden_of([north()], [peas()])) }
 
 pub fn Driver.frame(edit self) -> Frame {
   @session.render((edit provider) => with ui.View = edit provider { view.show(edit @app) })

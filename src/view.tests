@@ -1,5 +1,5 @@
 import ./app { Carried }
-import ./driver { Driver, escape }
+import ./driver { Driver, escape, on_the_peas }
 import ./helpers { area, garden_with, lettuce, peas }
 import ./patch { Patch, Spacing }
 
@@ -31,6 +31,13 @@ test "the calendar turns by days, weeks, months and years" {
   expect driver.press("..,]][").contains("Sun 9 May 2027")
   expect driver.press("}}\{<<>").contains("Tue 9 Jun 2026")
   expect driver.press("t").contains("Sat 1 May 2027")
+}
+
+test "= zooms in, and Page Down and Page Up turn the year" {
+  var driver = on_the_peas()
+  expect driver.press("=").contains("squares of 10 cm")
+  expect driver.press("\x1b[6~").contains("1 May 2028")
+  expect driver.press("\x1b[5~").contains("1 May 2027")
 }
 
 test "patches appear and clear as the calendar turns" {
@@ -108,6 +115,11 @@ test "the list of keys fits on a small terminal, and takes the keys while it's o
   expect screen.contains("undo, redo") and not screen.contains("…") and driver.app.hand is :empty
   expect screen.contains("give it another week") and screen.contains("taken on one of its days")
   expect not driver.press(escape).contains("undo, redo")
+}
+
+test "? opens the list of keys, and closes it" {
+  var driver = on_the_peas()
+  expect driver.press("?").contains("undo, redo") and not driver.press("?").contains("undo, redo")
 }
 
 test "the complaint about a date goes once it's corrected" {
