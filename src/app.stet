@@ -38,8 +38,8 @@ pub type Dialog =
 
 pub data Naming { bed: Bed, typed: Text }
 
-// The answer to the last key. `not_put_down` answers a q that would lose what's in her hand.
-pub type Notice = quiet | done(Text) | problem(Text) | not_put_down
+// The answer to the last key.
+pub type Notice = quiet | done(Text) | problem(Text)
 
 pub data App {
   history: History,
@@ -54,6 +54,8 @@ pub data App {
   hand: Hand = :empty,
   dialog: Dialog = :closed,
   notice: Notice = :quiet,
+  // Whether the last key was a q that would have lost what's in her hand.
+  awaits_second_q: Bool = false,
   // Why the latest changes aren't on the disk.
   save_problem: Text? = none,
   // The file that's saved to in place of a garden.json that something else has changed.

@@ -5,14 +5,24 @@ import ./alt
 import ./app { App }
 import ./ground { Direction }
 
-// Sees each key first, even in a dialog. Returns true if the key should go no further.
-pub fn intercept(edit app: App, event: Event) -> Bool {
-  if app.notice is :not_put_down and event is not :key(:char('q'), :plain) { app.notice = :quiet }
-  alt.is_ignored(event)
+pub fn listen(edit app: App) {
+  // This sees each key first, even in a dialog. It's one handler, since each costs a pass of the
+  // whole view.
+  ui.intercept_keys(event => {
+    forget_first_q(edit app, event)
+    alt.is_ignored(event)
+  })
+
+  ui.on_event(event => event is :key(key, mods) and press(edit app, key, mods))
+}
+
+// The second q has to be the very next key, so even one that's ignored comes between them.
+fn forget_first_q(edit app: App, event: Event) {
+  if event is not :key(:char('q'), :plain) { app.awaits_second_q = false }
 }
 
 // Returns false if the key does nothing here.
-pub fn press(edit app: App, key: Key, mods: Mods) -> Bool {
+fn press(edit app: App, key: Key, mods: Mods) -> Bool {
   if mods.has_ctrl or mods.has_alt { return false }
   if key is :char('q') {
     quit_or_warn(edit app)
@@ -34,10 +44,11 @@ pub fn press(edit app: App, key: Key, mods: Mods) -> Bool {
 }
 
 fn quit_or_warn(edit app: App) {
-  if app.hand is :empty or app.notice is :not_put_down {
+  if app.hand is :empty or app.awaits_second_q {
     ui.quit()
   } else {
-    app.notice = :not_put_down
+    app.notice = :quiet
+    app.awaits_second_q = true
   }
 }
 

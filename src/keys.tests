@@ -99,7 +99,7 @@ test "however she fills her hand, it takes a warning and a second q to quit" (ch
     before = copy driver.app
     held = if before.hand is :bed(_) { "bed" } else { "patch" }
     expect driver.press("q").contains(warning_about(held)) and not driver.session.has_quit()
-    expect App { ..driver.app, notice: before.notice } == before
+    expect App { ..driver.app, notice: before.notice, awaits_second_q: false } == before
   }
 
   _ = driver.press("q")

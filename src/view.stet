@@ -17,8 +17,7 @@ const alarm = Style { color: :red, bold: true }
 
 // This runs again after every key, so it changes the garden only inside a handler.
 pub fn show(edit app: App) {
-  ui.intercept_keys(event => keys.intercept(edit app, event))
-  ui.on_event(event => event is :key(key, mods) and keys.press(edit app, key, mods))
+  keys.listen(edit app)
   title_bar(app)
   ui.canvas(height: :fixed(2), (edit frame) => timeline.draw(edit frame, app))
   ui.row(height: :fill, () => {
@@ -34,7 +33,7 @@ pub fn show(edit app: App) {
   ui.column(padding: (1, 0), () => {
     if app.save_problem is some(problem) { ui.label("Not saved: {problem}", style: alarm) }
 
-    notice(app)
+    if app.awaits_second_q { quit_warning(app) } else { notice(app) }
     ui.label(help.hints(app), style: Style { dim: true })
     if app.conflict_file is some(name) { conflict_warning(name) }
   })
@@ -55,15 +54,16 @@ fn conflict_warning(name: Str) {
   ui.label("garden.json changed or can't be read. Saving to {name}.", style: alarm)
 }
 
+fn quit_warning(app: App) {
+  held = if app.hand is :bed(_) { "bed" } else { "patch" }
+  ui.label("The {held} isn't put down. Another q quits without it.", style: warning)
+}
+
 fn notice(app: App) {
   match app.notice {
     :quiet => ui.label(advice(app))
     :done(text) => ui.label(text, style: Style { color: :green })
     :problem(text) => ui.label(text, style: warning)
-    :not_put_down => {
-      held = if app.hand is :bed(_) { "bed" } else { "patch" }
-      ui.label("The {held} isn't put down. Another q quits without it.", style: warning)
-    }
   }
 }
 
