@@ -1,5 +1,5 @@
 // The state of the interface, and what the gardener can do to it. There are no ports here.
-part bed_drawing, carrying, planning
+part bed_drawing, carrying, notices, planning
 
 import time { Date }
 import unicode
@@ -37,9 +37,6 @@ pub type Dialog =
   | plan(Reviewing)
 
 pub data Naming { bed: Bed, typed: Text }
-
-// The answer to the last key.
-pub type Notice = quiet | done(Text) | problem(Text)
 
 pub data App {
   history: History,
@@ -91,6 +88,11 @@ pub fn App.open_calendar(edit self) {
   @dialog = :calendar(Frozen.of(calendar.lines(@garden(), @day.year)))
 }
 
+pub fn App.ask_to_print(edit self) {
+  @close_dialog()
+  @year_to_print = @day.year
+}
+
 pub fn App.beds(self) -> List<Bed> { @garden().beds.in_year(@day.year) }
 
 // A large square can have parts of several. These return the one that the map draws on top.
@@ -122,11 +124,11 @@ pub fn App.go_to_typed(edit self, typed: Str) {
   } else if Date.parse(text) is some(day) {
     :days(time.days_between(@day, day))
   } else {
-    @notice = :problem("That isn't a date or a year.")
+    @notice = :dialog_problem("That isn't a date or a year.")
     return
   }
 
-  (@dialog, @notice) = (:closed, :quiet)
+  @close_dialog()
   @turn_calendar(step)
 }
 

@@ -24,15 +24,13 @@ pub fn App.ask_bed_name(edit self) {
 
 pub fn App.rename_bed(edit self, bed: Bed, typed: Str) {
   name = unicode.trim(typed)
-  @dialog = :closed
+  @close_dialog()
   if not name.is_empty() { _ = @change_bed(bed, Bed { ..bed, name }) }
 }
 
 pub fn App.remove_bed(edit self) {
   bed = @chosen_bed() else return
-  if @change_bed(bed, none) and @notice is not :problem(_) {
-    @notice = :done("Removed {bed.name}. Its soil keeps its history.")
-  }
+  _ = @change_bed(bed, none, confirmation: "Removed {bed.name}. Its soil keeps its history.")
 }
 
 fn App.put_down_bed(edit self, sketch: Sketch) {
@@ -47,7 +45,8 @@ fn App.chosen_bed(edit self) -> Bed? {
   bed
 }
 
-fn App.change_bed(edit self, before: Bed?, after: Bed?) -> Bool {
+// Returns false if it's refused. The confirmation is shown only if there's nothing to warn of.
+fn App.change_bed(edit self, before: Bed?, after: Bed?, confirmation: Str? = none) -> Bool {
   // Every key that changes a bed comes through here.
   claim @garden().plantings == (old self).garden().plantings
   claim identical(@garden().rests, (old self).garden().rests)
@@ -68,6 +67,11 @@ fn App.change_bed(edit self, before: Bed?, after: Bed?) -> Bool {
     warnings.push("{stranded.with_noun("patch is", "patches are")} now outside the beds.")
   }
 
-  if not warnings.is_empty() { @notice = :problem(warnings.join(" ")) }
+  if not warnings.is_empty() {
+    @notice = :problem(warnings.join(" "))
+  } else if confirmation is some(text) {
+    @notice = :done(text)
+  }
+
   true
 }

@@ -71,11 +71,11 @@ pub fn App.edit_patch(edit self) {
 // The patch goes to her hand and not to the garden, so that she sees any red ground first.
 pub fn App.accept_form(edit self, filled: Form) {
   patch = filled.patch() catch mistake {
-    @notice = :problem(mistake.message)
+    @notice = :dialog_problem(mistake.message)
     return
   }
 
-  (@dialog, @notice) = (:closed, :quiet)
+  @close_dialog()
   @carry(Carried { patch, original: filled.original })
 }
 

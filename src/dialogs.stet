@@ -30,11 +30,7 @@ fn box(edit app: App, title: Str, hint: Str, children: fn(edit App)) {
   ui.dialog(title, title, width: :fixed(60), () => {
     children(edit app)
     ui.label(hint, style: muted)
-    if ui.is_pressed(:escape) {
-      // A bed that's being named is already down, so what was said about that still holds.
-      if app.dialog is not :bed_name(_) { app.notice = :quiet }
-      app.dialog = :closed
-    }
+    if ui.is_pressed(:escape) { app.close_dialog() }
   })
 }
 
@@ -74,8 +70,8 @@ fn calendar(edit app: App, page: Frozen<List<Text>>) {
       i => ui.text(if lines[i].is_empty() { " " } else { lines[i] }),
     )
     ui.label("↑ ↓ scroll · Enter writes it to a file to print · Esc closes", style: muted)
-    if ui.is_pressed(:enter) { (app.dialog, app.year_to_print) = (:closed, app.day.year) }
-    if ui.is_pressed(:escape) { app.dialog = :closed }
+    if ui.is_pressed(:enter) { app.ask_to_print() }
+    if ui.is_pressed(:escape) { app.close_dialog() }
   })
 }
 

@@ -54,7 +54,7 @@ pub fn show(edit app: App) {
       column(right_column)
     })
 
-    if ui.is_pressed(:escape) or ui.is_pressed(:char('?')) { app.dialog = :closed }
+    if ui.is_pressed(:escape) or ui.is_pressed(:char('?')) { app.close_dialog() }
   })
 }
 

@@ -29,7 +29,7 @@ fn press(edit app: App, key: Key, mods: Mods) -> Bool {
     return true
   }
 
-  app.notice = :quiet
+  app.clear_notice()
   if direction_of(key) is some(direction) {
     steer(edit app, direction, is_shifted(key, mods))
     return true
@@ -47,7 +47,7 @@ fn quit_or_warn(edit app: App) {
   if app.hand is :empty or app.awaits_second_q {
     ui.quit()
   } else {
-    app.notice = :quiet
+    app.clear_notice()
     app.awaits_second_q = true
   }
 }

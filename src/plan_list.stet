@@ -28,12 +28,12 @@ pub fn show(edit app: App) {
     if edit app.dialog is :plan(open) { open.selected = selected }
 
     // The list covers the bottom line.
-    if app.notice is :problem(text) { ui.label(text, style: warning) }
+    if app.notice is :dialog_problem(text) { ui.label(text, style: warning) }
     ui.label(hint, style: Style { dim: true })
     if ui.is_pressed(:enter) { app.accept_plan(plan) }
     if ui.is_pressed(:char('x')) { app.leave_out(reviewing) }
     if ui.is_pressed(:char('y')) { app.pick_up_planned(reviewing) }
-    if ui.is_pressed(:escape) { (app.dialog, app.notice) = (:closed, :quiet) }
+    if ui.is_pressed(:escape) { app.close_dialog() }
   })
 }
 

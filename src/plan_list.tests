@@ -166,6 +166,12 @@ test "a patch from the file that has no room for a plant is named, and can be le
   expect driver.press("\r").contains("1 patch planted")
 }
 
+test "the list's problem goes when she leaves it" {
+  var driver = with_seedless()
+  expect driver.press(">A\r").contains("Squash: Not one")
+  expect not driver.press(each("y", escape)).contains("Squash: Not one")
+}
+
 test "the help has both keys" {
   var driver = Driver()
   screen = driver.press("?")

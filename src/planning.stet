@@ -18,24 +18,23 @@ pub fn App.open_plan(edit self) {
 
 pub fn App.accept_plan(edit self, plan: Plan) {
   @history.change((edit draft) => plan.plant_in(edit draft)) catch refused {
-    @notice = :problem("{refused.crop}: {refused.reason.message()}")
+    @notice = :dialog_problem("{refused.crop}: {refused.reason.message()}")
     return
   }
 
   planted = plan.patches().size.with_noun("patch", "patches")
-  @dialog = :closed
+  @close_dialog()
   @notice = :done("{planted} planted, {plan.count_leftovers()} left over.")
 }
 
 // The choice stays at the same place in the list.
 pub fn App.leave_out(edit self, reviewing: Reviewing) {
   index = reviewing.chosen() else return
-  @dialog = :plan(Reviewing { ..reviewing, plan: reviewing.plan.without(index, @garden()) })
-  @notice = :quiet
+  @replace_dialog(:plan(Reviewing { ..reviewing, plan: reviewing.plan.without(index, @garden()) }))
 }
 
 pub fn App.pick_up_planned(edit self, reviewing: Reviewing) {
   index = reviewing.chosen() else return
-  (@dialog, @notice) = (:closed, :quiet)
+  @close_dialog()
   @carry(Carried { patch: reviewing.plan.rows[index].patch(), original: none })
 }

@@ -63,7 +63,7 @@ fn notice(app: App) {
   match app.notice {
     :quiet => ui.label(advice(app))
     :done(text) => ui.label(text, style: Style { color: :green })
-    :problem(text) => ui.label(text, style: warning)
+    :problem(text) | :dialog_problem(text) => ui.label(text, style: warning)
   }
 }
 
