@@ -14,7 +14,7 @@ import ./alt
 import ./app { App }
 import ./calendar
 import ./garden { Garden }
-import ./storage { GardenFile }
+import ./storage { GardenFile, Loaded }
 import ./view
 
 // Plans a kitchen garden through the years. It's kept in FOLDER, or else in ./my-garden.
@@ -32,7 +32,7 @@ const retry_interval = 2s
 const left_alone = "garden.json was changed elsewhere or couldn't be read, so it's left alone."
 
 // A garden that can't be read is never overwritten.
-claim before GardenFile.save(_, _, _) { GardenFile.load returned _ }
+claim before GardenFile.save(_, _, _) { storage.load returned _ }
 
 // A garden is only written where no file is, or over bytes that were just compared.
 claim never uses files except [
@@ -49,8 +49,16 @@ type Failure { message: LogLine }
 // The revisions are those of the app's history.
 type State { app: App, file: GardenFile, saved_revision: Int = 0, tried_revision: Int = 0 }
 
-fn load(edit file: GardenFile, folder: Path) -> Garden? {
-  file.load(folder) catch e { fail Failure { message: "can't read the garden: {e}" } }
+// With nothing loaded, it's a new garden.
+fn State.new(take loaded: Loaded?, date: Date) -> State {
+  match take loaded {
+    some(Loaded { garden, bytes }) => State { app: App(garden, date), file: GardenFile(bytes) }
+    none => State { app: App(Garden {}, date), file: GardenFile() }
+  }
+}
+
+fn load(folder: Path) -> Loaded? {
+  storage.load(folder) catch e { fail Failure { message: "can't read the garden: {e}" } }
 }
 
 fn today(local: Zone) -> Date { local.to_local(Clock.now()).date }
@@ -139,9 +147,7 @@ fn plan(folder: Path) -> ui.Ending {
   }
 
   local = zone.local(system.time_zone()) catch e { fail Failure { message: "{e}" } }
-  var file = GardenFile()
-  garden = load(edit file, folder) else Garden {}
-  var state = State { app: App(garden, today(local)), file }
+  var state = State(load(folder), today(local))
   ending = run_on_screen(folder, local, edit state)
   state.save_at_end(folder) catch e {
     Console.print(storage.to_text(state.app.garden()))
@@ -157,9 +163,8 @@ fn plan(folder: Path) -> ui.Ending {
 }
 
 fn print_calendar(folder: Path, year: Year) {
-  var file = GardenFile()
-  saved = load(edit file, folder) else fail Failure { message: "there's no garden in that folder" }
-  io.write_stdout(calendar.text(saved, year)) catch e {
+  loaded = load(folder) else fail Failure { message: "there's no garden in that folder" }
+  io.write_stdout(calendar.text(loaded.garden, year)) catch e {
     fail Failure { message: "can't print the calendar: {e}" }
   }
 }

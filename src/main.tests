@@ -42,10 +42,7 @@ test "it says so if there's no terminal" {
 // Draws a bed, and plants peas in it.
 const first_planting = "b\rHome\rppeas\r\r\r"
 
-fn saved_garden() -> Garden? {
-  var file = GardenFile()
-  file.load("my-garden")
-}
+fn saved_garden() -> Garden? { storage.load("my-garden")?.garden }
 
 fn saved_crops() -> List<Text> {
   saved = saved_garden() else return []

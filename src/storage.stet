@@ -6,6 +6,23 @@ import time { Year }
 import ./calendar
 import ./garden { Garden }
 
+// What garden.json held when it was read.
+pub data Loaded { garden: Garden, bytes: List<u8> }
+
+// Returns none if nothing has been saved there yet.
+pub fn load(folder: Path) -> Loaded? {
+  // A file that's there but can't be read is never taken for an empty garden.
+  claim if succeeds and result is none { io.read failed io.Error { reason: :missing, .. } }
+  claim if succeeds and result is some(loaded) {
+    any json.decode_saved<Garden>(_) returned decoded { identical(decoded, loaded.garden) }
+  }
+
+  claim before io.read(path, _) { path == path_in(folder, none) }
+
+  bytes = io.read(path_in(folder, none)) catch io.Error { reason: :missing, .. } { return none }
+  Loaded { garden: json.decode_saved<Garden>(bytes), bytes }
+}
+
 // The file that one window saves to. That's garden.json, until something else changes it. The bytes
 // are Frozen because the interface copies its whole state at each key.
 pub type GardenFile {
@@ -17,30 +34,19 @@ pub type GardenFile {
   tried: Frozen<List<u8>>? = none,
 }
 
-pub fn GardenFile.new() -> GardenFile { GardenFile {} }
+// `loaded` is what this window has read from garden.json, if there was one.
+pub fn GardenFile.new(take loaded: List<u8>? = none) -> GardenFile {
+  GardenFile { known: Frozen.of(loaded else return GardenFile {}) }
+}
 
 pub fn GardenFile.is_conflict(self) -> Bool { @conflict is not none }
 pub fn GardenFile.name(self) -> Text { file_name(@conflict) }
-pub fn GardenFile.path(self, folder: Path) -> Path { "{folder}/{@name()}" }
+pub fn GardenFile.path(self, folder: Path) -> Path { path_in(folder, @conflict) }
+
+fn path_in(folder: Path, conflict: Int?) -> Path { "{folder}/{file_name(conflict)}" }
 
 fn file_name(conflict: Int?) -> Text {
   if conflict is some(number) { "garden-conflict-{number}.json" } else { "garden.json" }
-}
-
-// Returns none if nothing has been saved there yet.
-pub fn GardenFile.load(edit self, folder: Path) -> Garden? {
-  // A file that's there but can't be read is never taken for an empty garden.
-  claim if succeeds and result is none { io.read failed io.Error { reason: :missing, .. } }
-  claim if succeeds and result is some(garden) {
-    any json.decode_saved<Garden>(_) returned decoded { identical(decoded, garden) }
-  }
-
-  claim before io.read(path, _) { path == (old self).path(folder) }
-
-  bytes = io.read(@path(folder)) catch io.Error { reason: :missing, .. } { return none }
-  garden = json.decode_saved<Garden>(bytes)
-  @known = Frozen.of(bytes)
-  garden
 }
 
 pub fn GardenFile.save(edit self, folder: Path, garden: Garden) {
@@ -87,6 +93,9 @@ fn GardenFile.is_own(self, bytes: [u8]) -> Bool {
 // Returns false, with nothing written, if the file isn't this window's to replace.
 fn GardenFile.save_over_own(edit self, folder: Path, bytes: Frozen<List<u8>>) -> Bool {
   found = @own_snapshot(folder) else return false
+
+  // The file may hold what was last tried. That's about to be forgotten, and if this save fails
+  // too, the next one still has to know those bytes for its own.
   if found.bytes is some(held) { @known = Frozen.of(held) }
   @tried = bytes
   found.replace_if_unchanged(@path(folder), bytes.value) catch io.Error { reason: :changed, .. } {
@@ -98,7 +107,7 @@ fn GardenFile.save_over_own(edit self, folder: Path, bytes: Frozen<List<u8>>) ->
 
 fn GardenFile.save_to_new_file(edit self, folder: Path, bytes: Frozen<List<u8>>) {
   var number = 1
-  while io.exists("{folder}/{file_name(number)}") { number += 1 }
+  while io.exists(path_in(folder, number)) { number += 1 }
   self = GardenFile { conflict: number, tried: bytes }
   io.save_new(@path(folder), bytes.value)
 }

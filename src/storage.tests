@@ -5,15 +5,10 @@ import ./patch { Patch }
 
 with Fs, Disk, FileInfo, FileControl = FakeDisk.new()
 
-fn load(folder: Path) -> Garden? {
-  var file = GardenFile()
-  file.load(folder)
-}
-
 test "any garden reads back as it was saved" (garden: Garden) {
   var file = GardenFile()
   file.save(".", garden)
-  expect load(".") == garden
+  expect load(".")?.garden == garden
 }
 
 test "an older garden opens with no patch counted as cut short" {
@@ -22,7 +17,7 @@ test "an older garden opens with no patch counted as cut short" {
   days = `"stay": {"first": "2027-04-01", "last": "2027-06-30"}`
   io.save("garden.json", `{"plantings": {"patches": [{` + "{details}, {days}, {place}" + `}]}}`)
   expect load(".") is some(found)
-    and found.plantings.patches == [Patch { ..peas(), days_before_cut: none }]
+    and found.garden.plantings.patches == [Patch { ..peas(), days_before_cut: none }]
 }
 
 test "a file that breaks a rule, or has a field that a save would drop, is refused" {
@@ -54,7 +49,7 @@ test "a power cut in a save leaves the old garden or the new one" {
   }
 
   Disk.restart(each(0..10))
-  found = load(".")
+  found = load(".")?.garden
   expect found == after or (found == before and not was_saved)
 }
 
@@ -96,7 +91,7 @@ test "in an older garden, a bed that differs in a later year counts as changed t
   years = [[north()], each(norths()), each(norths())].map(beds => beds + [south()])
   layouts = List.filled_by(3, at => json.encode(OlderLayout { since: 2027 + at, beds: years[at] }))
   io.save("garden.json", `{"beds": {"layouts": [` + layouts.join(", ") + `]}}`)
-  var garden = load(".") else panic("it was just saved")
+  var garden = load(".")?.garden else panic("it was just saved")
   if each(false, true) { garden = json.decode_saved<Garden>(to_text(garden)) }
   for at, beds in years { expect garden.beds.in_year(2027 + at) == beds }
 
