@@ -57,7 +57,7 @@ pub data App {
   save_problem: Text? = none,
   // The file that's saved to in place of a garden.json that something else has changed.
   conflict_file: Text? = none,
-  // The year whose calendar main has yet to write.
+  // The year whose calendar the window has yet to write.
   year_to_print: time.Year? = none,
 }
 

@@ -9,7 +9,7 @@ pub type History {
   undone: List<Frozen<Garden>> = [],
   earlier: List<Frozen<Garden>> = [],
 }
-  // Main saves when it sees a revision that it hasn't saved, so no two gardens may share one.
+  // The window saves when it sees a revision that it hasn't saved, so no two gardens may share one.
   claim every method {
     @revision > old @revision or (@revision == old @revision and identical(@garden, old @garden))
   }
