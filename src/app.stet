@@ -17,6 +17,7 @@ import ./history { History }
 import ./late
 import ./patch { Patch }
 import ./plan { Plan }
+import ./refusal { Refusal }
 import ./survey { Survey, is_either_way, is_on_good_ground, is_preferred }
 
 // The sizes that a square of the map can stand for, in centimeters.

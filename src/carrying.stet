@@ -45,7 +45,7 @@ pub fn App.start_patch(edit self) {
 pub fn App.start_follow_on(edit self) {
   (_, patch) = @chosen_patch() else return
   first = patch.stay.last.plus_days(1) else {
-    @notice = :problem("That's the end of the calendar.")
+    @notice = :problem(Refusal.end_of_calendar.message())
     return
   }
 
@@ -154,8 +154,8 @@ pub fn App.give_week(edit self) {
 
   (index, _) = @chosen_patch() else return
   var count = 0
-  @history.change((edit draft) => count = late.give_week(edit draft, index)) catch obstacle {
-    @notice = :problem(obstacle.message())
+  @history.change((edit draft) => count = late.give_week(edit draft, index)) catch refusal {
+    @notice = :problem(refusal.message())
     return
   }
 

@@ -5,7 +5,8 @@ import unicode
 import ./beds { Bed, Beds }
 import ./families { Family, RestYears }
 import ./patch { Patch }
-import ./plantings { Plantings, is_free, is_in_the_way }
+import ./plantings { Plantings, is_free, is_in_the_way, patch_in_the_way }
+import ./refusal { Refusal }
 import ./rotation { Relatives, comes_too_soon, is_among }
 
 pub data Garden {
@@ -17,17 +18,7 @@ pub data Garden {
 
 pub Garden is Json { is_saved = true }
 
-// Why a patch can't go where it is.
-pub type Refusal = outside_beds | no_room_for_a_plant | taken(Patch)
-
-pub fn Refusal.message(self) -> Text {
-  match self {
-    :outside_beds => "A patch has to lie inside one bed."
-    :no_room_for_a_plant => "Not one whole plant fits at this spacing."
-    :taken(holder) => "That ground is taken: {holder.crop}, {holder.stay.label()}."
-  }
-}
-
+// Returns why the patch can't be put down where it is.
 pub fn Garden.refusal(self, patch: Patch, replacing: Size?) -> Refusal? {
   require if replacing is some(index) { index < @plantings.patches.size }
 
@@ -39,6 +30,7 @@ pub fn Garden.refusal(self, patch: Patch, replacing: Size?) -> Refusal? {
     some(:outside_beds) => not is_placed(self, patch, replacing)
     some(:no_room_for_a_plant) => not has_room(patch)
     some(:taken(holder)) => is_in_the_way(holder, @plantings.patches, patch, replacing)
+    some(:end_of_calendar | :follow_on_outside_beds(_)) => false
   }
 
   // A patch that a redrawn bed has left behind can still be edited where it stands.
@@ -47,7 +39,7 @@ pub fn Garden.refusal(self, patch: Patch, replacing: Size?) -> Refusal? {
     and @plantings.patches[index].stay.first.year == patch.stay.first.year
   if not is_staying and @bed_of(patch) is none { return :outside_beds }
   if patch.count() == 0 { return :no_room_for_a_plant }
-  :taken(try @plantings.obstacle(patch, replacing))
+  :taken(try patch_in_the_way(@plantings.patches, patch, replacing))
 }
 
 pub spec fn may_plant(garden: Garden, patch: Patch, replacing: Size?) -> Bool {
@@ -94,7 +86,7 @@ pub fn Garden.plant(edit self, patch: Patch, replacing: Size? = none) {
     and @plantings.patches[index].family is :other
     and patch.family is not :other
     and @plantings.patches[index].is_of(patch.crop)
-  @plantings.put(patch, replacing) catch taken { fail Refusal.taken(taken.holder) }
+  @plantings.put(patch, replacing)
   if gives_family { @plantings.give_family(patch.crop, patch.family) }
 }
 

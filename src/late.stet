@@ -1,20 +1,9 @@
 // Giving a late crop another week, and putting off the crops that are waiting for its soil.
 import time { Date }
 import ./follow_ons
-import ./garden { Garden, Refusal }
+import ./garden { Garden }
 import ./patch { Patch }
-
-// Why a patch can't have another week. `no_bed` has a follow-on crop on its new dates.
-pub type Obstacle = end_of_calendar | no_bed(Patch) | taken(Patch)
-
-pub fn Obstacle.message(self) -> Text {
-  match self {
-    :end_of_calendar => "That's the end of the calendar."
-    :no_bed(moved) =>
-      "A follow-on crop wouldn't be inside a bed in {moved.stay.first.year}: {moved.crop}."
-    :taken(holder) => Refusal.taken(holder).message()
-  }
-}
+import ./refusal { Refusal }
 
 // Returns how many follow-on crops moved.
 pub fn give_week(edit garden: Garden, index: Size) -> Size {
@@ -31,19 +20,20 @@ pub fn give_week(edit garden: Garden, index: Size) -> Size {
   claim if succeeds { result == moves.count(is_moved => is_moved) }
 
   // It's refused only for a reason that's true, so never for a rotation warning.
-  claim if fails Obstacle(obstacle) {
+  claim if fails Refusal(reason) {
     any i in 0..had.size {
-      (i == index or moves[i]) and match obstacle {
+      (i == index or moves[i]) and match reason {
         :end_of_calendar => had[i].stay.last.plus_days(7) is none
-        :no_bed(moved) =>
+        :follow_on_outside_beds(moved) =>
           moves[i] and is_put_off(had[i], moved) and loses_bed(garden, had[i], moved)
         :taken(holder) => runs_into(had[i], moves[i], holder)
+        :outside_beds | :no_room_for_a_plant => false
       }
     }
   }
 
   // Patches that move never get in each other's way.
-  claim if fails Obstacle(:taken(holder)) {
+  claim if fails Refusal(:taken(holder)) {
     any i in 0..had.size { had[i] == holder and i != index and not moves[i] }
   }
 
@@ -56,7 +46,7 @@ pub fn give_week(edit garden: Garden, index: Size) -> Size {
 
     patches.push(
       if at == index {
-        patch.kept_longer(7) else fail Obstacle.end_of_calendar
+        patch.kept_longer(7) else fail Refusal.end_of_calendar
       } else if is_follow_on[at] {
         put_off(patch, garden)
       } else {
@@ -76,15 +66,15 @@ pub fn give_week(edit garden: Garden, index: Size) -> Size {
     prove not had[i].clashes_with(had[j]) or i == j
   }
 
-  garden.plantings.replace_all(patches) catch taken { fail Obstacle.taken(taken.holder) }
+  garden.plantings.replace_all(patches)
   is_follow_on.count(is_moved => is_moved)
 }
 
 fn put_off(patch: Patch, garden: Garden) -> Patch {
-  stay = patch.stay.shifted(:days(7)) else fail Obstacle.end_of_calendar
+  stay = patch.stay.shifted(:days(7)) else fail Refusal.end_of_calendar
   moved = Patch { ..patch, stay }
   if stay.first.year != patch.stay.first.year and garden.bed_of(moved) is none {
-    fail Obstacle.no_bed(moved)
+    fail Refusal.follow_on_outside_beds(moved)
   }
 
   moved

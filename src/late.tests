@@ -11,7 +11,7 @@ test "the extra week can't run into a patch that starts a few days later" {
   later = Patch { ..lettuce(), stay: stay("2027-07-0{gap - 1}", "2027-08-31") }
   var garden = garden_with([Patch { ..peas(), stay: stay("2027-04-01", "2027-06-29") }, later])
   if gap <= 7 {
-    expect give_week(edit garden, 0) fails Obstacle.taken(later)
+    expect give_week(edit garden, 0) fails Refusal.taken(later)
   } else {
     expect give_week(edit garden, 0) == 0
     expect stays(garden) == [stay("2027-04-01", "2027-07-06"), later.stay]
@@ -27,7 +27,7 @@ test "a follow-on crop can't be moved into a patch that stays, but it can pass o
 
   longer = Patch { ..beside, stay: stay("2027-07-04", "2027-07-08") }
   garden = garden_with([peas(), cress, longer])
-  expect give_week(edit garden, 0) fails Obstacle.taken(longer)
+  expect give_week(edit garden, 0) fails Refusal.taken(longer)
   expect garden == garden_with([peas(), cress, longer])
 }
 

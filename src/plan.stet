@@ -1,7 +1,8 @@
 // The draft of a year: last year's patches again, each on good ground if there is any.
 import time { Year }
-import ./garden { Garden, Refusal }
+import ./garden { Garden }
 import ./patch { Patch }
+import ./refusal { Refusal }
 import ./repeats
 import ./rotation { comes_too_soon }
 import ./survey { Survey, get_along, is_either_way, is_on_good_ground }

@@ -3,6 +3,7 @@ import json { Json }
 import time { Date }
 import ./families { Family }
 import ./patch { Patch, holds }
+import ./refusal { Refusal }
 
 pub type Plantings { pub readonly patches: List<Patch> }
   // allow(slow-guard): the file is one gardener's own, and it's read once, at the start.
@@ -13,20 +14,10 @@ pub type Plantings { pub readonly patches: List<Patch> }
 // Reading tests the claim, so a file that was edited by hand can't break it either.
 pub Plantings is Json
 
-// The patch that's already on that ground.
-pub data Taken { holder: Patch }
-
 pub fn Plantings.new() -> Plantings { Plantings { patches: [] } }
 
-// Returns a patch that's in the way. A patch that's being replaced isn't in its own way.
-pub fn Plantings.obstacle(self, patch: Patch, replacing: Size?) -> Patch? {
-  claim (result is none) == is_free(@patches, patch, replacing)
-  claim if result is some(holder) { is_in_the_way(holder, @patches, patch, replacing) }
-
-  obstacle_in(@patches, patch, replacing)
-}
-
-fn obstacle_in(patches: [Patch], patch: Patch, replacing: Size?) -> Patch? {
+// A patch that's being replaced isn't in its own way.
+pub fn patch_in_the_way(patches: [Patch], patch: Patch, replacing: Size?) -> Patch? {
   claim (result is none) == is_free(patches, patch, replacing)
   claim if result is some(holder) { is_in_the_way(holder, patches, patch, replacing) }
 
@@ -52,12 +43,13 @@ pub fn Plantings.put(edit self, patch: Patch, replacing: Size? = none) {
 
   claim succeeds == is_free(old @patches, patch, replacing)
   claim if fails { @patches == old @patches }
+  claim if fails Refusal(reason) { reason is :taken(_) }
   claim if succeeds and replacing is none { @patches == old @patches + [patch] }
   claim if succeeds and replacing is some(index) {
     @patches == (old @patches)[..index] + [patch] + (old @patches)[index + 1..]
   }
 
-  if @obstacle(patch, replacing) is some(holder) { fail Taken { holder } }
+  if patch_in_the_way(@patches, patch, replacing) is some(holder) { fail Refusal.taken(holder) }
   if replacing is some(index) { @patches[index] = patch } else { @patches.push(patch) }
 }
 
@@ -66,10 +58,9 @@ pub fn Plantings.replace_all(edit self, take patches: List<Patch>) {
   require patches.size == @patches.size
 
   claim @patches == if succeeds { old patches } else { old @patches }
-  claim if fails Taken(taken) {
-    any i in 0..(old patches).size {
-      (old patches)[i] != @patches[i]
-        and is_in_the_way(taken.holder, old patches, (old patches)[i], i)
+  claim if fails Refusal(reason) {
+    reason is :taken(holder) and any i in 0..(old patches).size {
+      (old patches)[i] != @patches[i] and is_in_the_way(holder, old patches, (old patches)[i], i)
     }
   }
 
@@ -77,7 +68,7 @@ pub fn Plantings.replace_all(edit self, take patches: List<Patch>) {
     invariant every i in 0..index { patches[i] == @patches[i] or is_free(patches, patches[i], i) }
 
     if patch == @patches[index] { continue }
-    if obstacle_in(patches, patch, index) is some(holder) { fail Taken { holder } }
+    if patch_in_the_way(patches, patch, index) is some(holder) { fail Refusal.taken(holder) }
   }
 
   @patches = patches

@@ -5,7 +5,7 @@ test "lettuce follows peas, and then the peas can't be kept in for longer" {
   plantings.put(peas())
   plantings.put(lettuce())
   late_peas = Patch { ..peas(), stay: stay("2027-04-01", "2027-07-01") }
-  expect plantings.put(late_peas, replacing: 0) fails Taken { holder: lettuce() }
+  expect plantings.put(late_peas, replacing: 0) fails Refusal.taken(lettuce())
   expect plantings.patches == [peas(), lettuce()]
 }
 
@@ -21,7 +21,7 @@ test "a crop that stays over winter holds its ground in the next year, until it'
   var plantings = Plantings()
   garlic = crop("Garlic", :allium, "2026-10-15", "2027-07-10")
   plantings.put(garlic)
-  expect plantings.put(peas()) fails Taken { holder: garlic }
+  expect plantings.put(peas()) fails Refusal.taken(garlic)
   plantings.remove(0)
   plantings.put(peas())
 }
