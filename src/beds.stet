@@ -59,9 +59,9 @@ pub fn Beds.has_name(self, name: Str) -> Bool {
   @layouts.any(layout => layout.beds.any(drawn => drawn.name == name))
 }
 
-// Whether the gardener has changed the beds in an earlier year. The layout of year 0 doesn't count,
-// since that's where `reach_back` puts its copy.
-pub fn Beds.were_changed_before(self, year: Year) -> Bool {
+// Whether an earlier year has a layout of its own. That of year 0 doesn't count, since that's where
+// `reach_back` puts its copy.
+pub fn Beds.has_layout_before(self, year: Year) -> Bool {
   @layouts.any(layout => 0 < layout.since < year)
 }
 
@@ -89,6 +89,11 @@ pub fn Beds.reach_back(edit self, year: Year) {
 // Returns the bed that has all of the area in it.
 pub fn Beds.around(self, area: Area, year: Year) -> Bed? {
   @in_year(year).first_where(bed => bed.area.contains(area))
+}
+
+// Returns one of this year's beds that's in the way of `after`. The one that it replaces isn't.
+pub fn Beds.bed_in_the_way(self, year: Year, before: Bed?, after: Bed?) -> Bed? {
+  first_in_the_way(@drawn_in(year), @find_id(year, before), after)
 }
 
 // Replaces `before` with `after` from this year on. Leave out one to add or remove a bed. Returns
@@ -144,7 +149,7 @@ pub fn Beds.change(edit self, year: Year, before: Bed?, after: Bed?) -> Year? {
     }
   }
 
-  if obstacle(@in_year(year), before, after) is some(other) { fail Overlap { other } }
+  if @bed_in_the_way(year, before, after) is some(other) { fail Overlap { other } }
 
   (id, current) = (@id_of(year, before), @drawn_in(year))
   var layouts = @layouts.filter(layout => layout.since < year), stop: Year? = none
@@ -230,13 +235,14 @@ fn Beds.id_of(self, year: Year, bed: Bed?) -> Int {
     }
   }
 
-  if @drawn_in(year).first_where(drawn => bed == some(drawn.bed())) is some(drawn) {
-    return drawn.id
-  }
-
+  if @find_id(year, bed) is some(found) { return found }
   var id = 0
   while @has_used(id) { id += 1 }
   id
+}
+
+fn Beds.find_id(self, year: Year, bed: Bed?) -> Int? {
+  @drawn_in(year).first_where(drawn => bed == some(drawn.bed()))?.id
 }
 
 fn Beds.has_used(self, id: Int) -> Bool {
@@ -246,16 +252,15 @@ fn Beds.has_used(self, id: Int) -> Bool {
 
 fn Beds.stops_at(self, later: Layout, id: Int, after: Bed?) -> Bool {
   @changes.has(Change { year: later.since, id })
-    or (after is some(bed)
-      and later.beds.any(other => other.id != id and other.area.overlaps(bed.area)))
+    or first_in_the_way(later.beds, id, after) is not none
 }
 
 fn has_or_none(beds: [Bed], bed: Bed?) -> Bool { beds.has(bed else return true) }
 
-// Returns a bed that's in the way of `after`. The one that it replaces isn't.
-pub fn obstacle(beds: [Bed], before: Bed?, after: Bed?) -> Bed? {
+// Returns a bed that's on the ground of `after`, apart from the one whose id is `own`.
+fn first_in_the_way(beds: [Drawn], own: Int?, after: Bed?) -> Bed? {
   area = try after?.area
-  beds.first_where(bed => before != some(bed) and bed.area.overlaps(area))
+  beds.first_where(other => own != some(other.id) and other.area.overlaps(area))?.bed()
 }
 
 fn replaced(beds: [Drawn], id: Int, after: Bed?) -> List<Drawn> {

@@ -133,7 +133,7 @@ pub fn Garden.change_bed(edit self, year: Year, before: Bed?, after: Bed?) -> Ye
 
   // Once anything has been planted or drawn, the years before a change keep their beds.
   claim if @plantings.patches.any(patch => patch.stay.first.year < year)
-      or (old @beds).were_changed_before(year) {
+      or (old @beds).has_layout_before(year) {
     every earlier: Year {
       if earlier < year { @beds.in_year(earlier) == (old @beds).in_year(earlier) }
     }
@@ -148,7 +148,7 @@ pub fn Garden.change_bed(edit self, year: Year, before: Bed?, after: Bed?) -> Ye
   }
 
   has_past =
-    @plantings.patches.any(patch => patch.stay.first.year < year) or @beds.were_changed_before(year)
+    @plantings.patches.any(patch => patch.stay.first.year < year) or @beds.has_layout_before(year)
   stop = @beds.change(year, before, after)
 
   // With no past to preserve, the beds reach back too, so that the gardener can draw them today and

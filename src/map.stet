@@ -1,7 +1,6 @@
 // Draws the garden from above. A square of ground is two columns wide, so that it looks square.
 import extra/tui { Frame, Style }
 import ./app { App, Carried, Sketch }
-import ./beds
 import ./camera { Squares }
 import ./ground { Area }
 import ./palette
@@ -119,8 +118,8 @@ fn draw_carrying(edit frame: Frame, app: App, carried: Carried) {
 
 // Only the outline is drawn, so that the patches in the bed show through.
 fn draw_sketch(edit frame: Frame, app: App, sketch: Sketch) {
-  is_blocked = beds.obstacle(app.beds(), sketch.original, sketch.bed) is not none
-  (glyphs, style) = if is_blocked { ("xx", palette.blocked) } else { ("##", palette.held) }
+  other = app.garden().beds.bed_in_the_way(app.day.year, sketch.original, sketch.bed)
+  (glyphs, style) = if other is none { ("##", palette.held) } else { ("xx", palette.blocked) }
   all = squares_of(app, sketch.bed.area)
   fill(edit frame, Squares { ..all, bottom: all.top + 1 }, glyphs, style)
   fill(edit frame, Squares { ..all, top: all.bottom - 1 }, glyphs, style)

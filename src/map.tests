@@ -143,6 +143,13 @@ test "the ground is no longer red once the family's rest is shortened" {
   expect driver.app.hand is :patch(_) and red_ground(driver.app).is_empty()
 }
 
+test "a bed's outline is crossed while it's on another bed, and not while it's on itself" {
+  var driver = Driver(garden_with([]))
+  (keys, is_blocked) = each(("b", true), ("JJb", false), ("Bl", false), ("JJb\r\rBkkkkk", true))
+  screen = driver.press(keys)
+  expect screen.contains("xxxx") == is_blocked and screen.contains("####") != is_blocked
+}
+
 test "the soil view shows each spot's latest family, whatever order they were entered in" {
   var driver = Driver(garden_with([lettuce(), peas(), beans()]))
   _ = driver.press("v>")

@@ -32,4 +32,7 @@ fn with_ids(older: [LayoutV1]) -> Beds {
 
 // This will do for an id, since no two beds of one layout have the same top left corner. If two
 // of different years do, the first has been changed in between, so no change reaches both.
+//
+// It numbers the corners a row at a time. A row has 2_000_001 of them, since a Position runs from
+// -1_000_000 to 1_000_000.
 fn corner_number(area: Area) -> Int { area.top * 2_000_001 + area.left }
