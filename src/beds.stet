@@ -43,15 +43,15 @@ pub fn Beds.new() -> Beds { Beds { layouts: [], changes: [] } }
 pub fn Beds.in_year(self, year: Year) -> List<Bed> { @drawn_in(year).map(drawn => drawn.bed()) }
 
 fn Beds.drawn_in(self, year: Year) -> [Drawn] {
-  claim result == beds_in(@layouts, year, [])
+  claim result == beds_in(@layouts, year)
 
   if @layouts.last_where(layout => layout.since <= year) is some(layout) { layout.beds } else { [] }
 }
 
-// The beds of the last layout to have begun by this year, or `otherwise` if none has.
-spec fn beds_in(layouts: [Layout], year: Year, otherwise: [Drawn]) -> [Drawn] {
-  last = layouts.last() else return otherwise
-  if last.since <= year { last.beds } else { beds_in(layouts[..layouts.size - 1], year, otherwise) }
+// The beds of the last layout to have begun by this year.
+spec fn beds_in(layouts: [Layout], year: Year) -> [Drawn] {
+  last = layouts.last() else return []
+  if last.since <= year { last.beds } else { beds_in(layouts[..layouts.size - 1], year) }
 }
 
 // Whether a bed of any year has this name.
@@ -74,10 +74,10 @@ pub fn Beds.reach_back(edit self, year: Year) {
 
   first = Layout { since: 0, beds: @drawn_in(year) }
   prove every y: Year {
-    beds_in([first] + @layouts.filter(layout => layout.since >= max(year, 1)), y, [])
-      == beds_in(@layouts, max(y, year), [])
+    beds_in([first] + @layouts.filter(layout => layout.since >= max(year, 1)), y)
+      == beds_in(@layouts, max(y, year))
   } by {
-    first_stands_in(@layouts, first, year, y)
+    first_stands_in(self, @layouts.size, first, year, y)
   }
 
   @layouts = [first] + @layouts.filter(layout => layout.since >= max(year, 1))
@@ -108,120 +108,67 @@ pub fn Beds.change(edit self, year: Year, before: Bed?, after: Bed?) -> Year? {
       and had.any(bed => before != some(bed) and bed.area.overlaps(drawn.area)))
   claim if fails { self == old self }
 
-  // Earlier years keep their beds.
+  // Earlier years keep their beds, and this year gets just that change.
   claim every earlier: Year {
     if earlier < year { @in_year(earlier) == (old self).in_year(earlier) }
   }
 
-  // This year gets just that change.
-  claim if succeeds {
-    every bed: Bed {
-      @in_year(year).has(bed) == (after == some(bed) or (had.has(bed) and before != some(bed)))
-    }
-  }
+  claim if succeeds { is_swapped(had, @in_year(year), before, after) }
 
-  // Each year until it stops gets the bed as it now is, and no other bed comes or goes.
+  // So does each year until it stops. It stops only for a reason, and spares her later changes.
   spec which = (old self).id_of(year, before)
-  claim if succeeds {
-    every later: Year {
-      every drawn: Drawn {
-        if later >= year {
-          @drawn_in(later).has(drawn)
-            == if drawn.id == which and is_reached(later, result) {
-              after == some(drawn.bed())
-            } else {
-              (old self).drawn_in(later).has(drawn)
-            }
-        }
-      }
-    }
-  }
-
-  // It stops only where she has changed that bed herself, or another bed is on its new ground.
+  claim if succeeds { is_set_between(old self, self, which, after, year, result) }
   claim if succeeds and result is some(end) { end > year and may_stop(old self, end, which, after) }
-
-  // It never replaces a change of her own in a later year.
-  claim if succeeds {
-    every layout in old @layouts {
-      if layout.since > year and (old @changes).has(Change { year: layout.since, id: which }) {
-        not is_reached(layout.since, result)
-      }
-    }
-  }
+  claim if succeeds { spares_her_changes(old self, which, year, result) }
 
   if @bed_in_the_way(year, before, after) is some(other) { fail Overlap { other } }
-
-  (id, current) = (@id_of(year, before), @drawn_in(year))
-  var layouts = @layouts.filter(layout => layout.since < year), stop: Year? = none
-  layouts.push(Layout { since: year, beds: replaced(current, id, after) })
-  laters = @layouts.filter(layout => layout.since > year)
-
-  // The two filters lose nothing that the years on each side depend on. The loop then keeps the
-  // new layouts in step with the old ones.
-  prove every y: Year {
-    if y < year { beds_in(layouts, y, []) == beds_in(@layouts, y, []) }
-  } by {
-    only_earlier_count(@layouts, year, y)
-  }
-
-  prove every y: Year {
-    if y >= year { beds_in(@layouts, y, []) == beds_in(laters, y, current) }
-  } by {
-    only_later_count(@layouts, year, y)
-  }
-
-  proof laters_are_in_order(@layouts, year)
-  for at, later in laters {
-    invariant every y: Year {
-      if y < year { beds_in(layouts, y, []) == beds_in(@layouts, y, []) }
-    }
-
-    invariant beds_in(layouts, year, []) == replaced(current, id, after)
-    invariant every y: Year {
-      every drawn: Drawn {
-        if y >= year {
-          beds_in(layouts, y, []).has(drawn)
-            == if drawn.id == id and is_reached(y, stop) {
-              after == some(drawn.bed())
-            } else {
-              beds_in(laters[..at], y, current).has(drawn)
-            }
-        }
-      }
-    }
-
-    invariant if stop is some(end) {
-      end > year
-        and may_stop(self, end, id, after)
-        and every i in at..laters.size { end < laters[i].since }
-    }
-
-    invariant every i in 0..at {
-      if @changes.has(Change { year: laters[i].since, id }) {
-        not is_reached(laters[i].since, stop)
-      }
-    }
-
-    proof has_its_own_year(@layouts, later)
-    if stop is none and @stops_at(later, id, after) { stop = later.since }
-    beds = if stop is none { replaced(later.beds, id, after) } else { later.beds }
-    layouts.push(Layout { since: later.since, beds })
-  }
-
-  @layouts = layouts
+  id = @id_of(year, before)
+  stop = @first_stop(year, id, after)
+  @begin_layout(year)
+  @set_bed(id, after, year, stop)
   @changes.push_unique(Change { year, id })
+  proof swapped_by_id(old self, self, year, id, before, after)
   stop
 }
 
-spec fn is_reached(year: Year, stop: Year?) -> Bool {
-  if stop is some(end) { year < end } else { true }
+// Returns the first later year in which she has changed that bed herself, or another bed is on its
+// new ground.
+fn Beds.first_stop(self, year: Year, id: Int, after: Bed?) -> Year? {
+  claim if result is some(end) { begins_in(self, end) and may_stop(self, end, id, after) }
+  claim spares_her_changes(self, id, year, result)
+
+  proof each_has_its_own_year(self)
+  @layouts.first_where(later => later.since > year and @stops_at(later, id, after))?.since
 }
 
-spec fn may_stop(beds: Beds, year: Year, id: Int, after: Bed?) -> Bool {
-  beds.changes.has(Change { year, id })
-    or (after is some(bed) and any other in beds_in(beds.layouts, year, []) {
-      other.id != id and other.area.overlaps(bed.area)
-    })
+fn Beds.stops_at(self, later: Layout, id: Int, after: Bed?) -> Bool {
+  @changes.has(Change { year: later.since, id })
+    or first_in_the_way(later.beds, id, after) is not none
+}
+
+// Gives the year a layout of its own, so that it can differ from the year before.
+fn Beds.begin_layout(edit self, year: Year) {
+  claim every any_year: Year { @drawn_in(any_year) == (old self).drawn_in(any_year) }
+  claim begins_in(self, year) and every layout in old @layouts { @layouts.has(layout) }
+
+  at = @layouts.partition_point(layout => layout.since < year)
+  if @layouts.get(at)?.since == year { return }
+  previous = @layouts.get(at - 1) else Layout { since: year, beds: [] }
+  @layouts.insert(at, Layout { ..previous, since: year })
+}
+
+// Puts `after` in place of the bed with this id, in the layouts from `from` until `stop`.
+fn Beds.set_bed(edit self, id: Int, after: Bed?, from: Year, stop: Year?) {
+  proved require begins_in(self, from) and if stop is some(end) { begins_in(self, end) }
+
+  claim is_set_between(old self, self, id, after, from, stop)
+
+  @layouts = @layouts.map(layout => {
+    if layout.since < from or (stop is some(end) and layout.since >= end) { return layout }
+    Layout { ..layout, beds: replaced(layout.beds, id, after) }
+  })
+
+  proof years_follow_layouts(old self, self, id, after, from, stop)
 }
 
 // Returns the id of one of this year's beds, or else one that no bed has had.
@@ -250,11 +197,6 @@ fn Beds.has_used(self, id: Int) -> Bool {
     or @changes.any(change => change.id == id)
 }
 
-fn Beds.stops_at(self, later: Layout, id: Int, after: Bed?) -> Bool {
-  @changes.has(Change { year: later.since, id })
-    or first_in_the_way(later.beds, id, after) is not none
-}
-
 fn has_or_none(beds: [Bed], bed: Bed?) -> Bool { beds.has(bed else return true) }
 
 // Returns a bed that's on the ground of `after`, apart from the one whose id is `own`.
@@ -264,11 +206,67 @@ fn first_in_the_way(beds: [Drawn], own: Int?, after: Bed?) -> Bed? {
 }
 
 fn replaced(beds: [Drawn], id: Int, after: Bed?) -> List<Drawn> {
-  claim every drawn: Drawn {
-    result.has(drawn) == if drawn.id == id { after == some(drawn.bed()) } else { beds.has(drawn) }
-  }
+  claim is_replaced(beds, result, id, after)
 
   var kept = beds.filter(drawn => drawn.id != id)
   if after is some(bed) { kept.push(Drawn.of(id, bed)) }
   kept
+}
+
+// The rest of this file has the terms that the claims on a change use.
+
+// Whether `after` has taken the place of `before`, and no other bed has come or gone.
+spec fn is_swapped(had: [Bed], now: [Bed], before: Bed?, after: Bed?) -> Bool {
+  every bed: Bed {
+    now.has(bed) == (after == some(bed) or (had.has(bed) and before != some(bed)))
+  }
+}
+
+// Whether the bed with this id is now `after`, and no other bed has come or gone.
+spec fn is_replaced(had: [Drawn], now: [Drawn], id: Int, after: Bed?) -> Bool {
+  every drawn: Drawn {
+    now.has(drawn) == if drawn.id == id { after == some(drawn.bed()) } else { had.has(drawn) }
+  }
+}
+
+// Whether that's so in each year from `from` until `stop`, and all other years are as they were.
+spec fn is_set_between(
+  had: Beds,
+  now: Beds,
+  id: Int,
+  after: Bed?,
+  from: Year,
+  stop: Year?,
+) -> Bool {
+  every year: Year {
+    if year >= from and is_reached(year, stop) {
+      is_replaced(beds_in(had.layouts, year), beds_in(now.layouts, year), id, after)
+    } else {
+      beds_in(now.layouts, year) == beds_in(had.layouts, year)
+    }
+  }
+}
+
+spec fn is_reached(year: Year, stop: Year?) -> Bool {
+  if stop is some(end) { year < end } else { true }
+}
+
+spec fn may_stop(beds: Beds, year: Year, id: Int, after: Bed?) -> Bool {
+  beds.changes.has(Change { year, id })
+    or (after is some(bed) and any other in beds_in(beds.layouts, year) {
+      other.id != id and other.area.overlaps(bed.area)
+    })
+}
+
+// Whether a change that ends at `stop` reaches no later layout in which she has changed this bed.
+spec fn spares_her_changes(beds: Beds, id: Int, year: Year, stop: Year?) -> Bool {
+  every layout in beds.layouts {
+    if layout.since > year and beds.changes.has(Change { year: layout.since, id }) {
+      not is_reached(layout.since, stop)
+    }
+  }
+}
+
+spec fn begins_in(beds: Beds, year: Year) -> Bool {
+  any layout in beds.layouts { layout.since == year }
 }
