@@ -50,7 +50,11 @@ proof fn years_follow_layouts(had: Beds, now: Beds, id: Int, after: Bed?, from: 
   } by {
     spec at = index_in_force(had.layouts, year)
     prove index_in_force(now.layouts, year) == at
+
+    // A layout begins in `from`, so the year and its layout are on the same side of that.
     prove (at >= 0 and had.layouts[at].since >= from) == (year >= from)
+
+    // The same goes for `stop`.
     prove at < 0 or is_reached(had.layouts[at].since, stop) == is_reached(year, stop)
   }
 }
