@@ -1,5 +1,5 @@
 // The state of the interface, and what the gardener can do to it. There are no ports here.
-part bed_drawing, carrying, notices, planning
+part bed_drawing, carrying, notices, planning, tending
 
 import time { Date }
 import unicode
@@ -102,6 +102,24 @@ pub fn App.bed_here(self) -> Bed? { @beds().last_where(bed => bed.area.overlaps(
 pub fn App.patch_here(self) -> Size? {
   @garden().plantings.patches
     .find_last_where(patch => { patch.stay.includes(@day) and patch.area.overlaps(@cursor) })
+}
+
+fn App.chosen_patch(edit self) -> (Size, Patch)? {
+  index = @patch_here() else {
+    @notice = :problem("Nothing grows here on this day.")
+    return none
+  }
+
+  (index, @garden().plantings.patches[index])
+}
+
+fn App.plant(edit self, patch: Patch, replacing: Size?) -> Bool {
+  @history.change((edit draft) => draft.plant(patch, replacing)) catch refusal {
+    @notice = :problem(refusal.message())
+    return false
+  }
+
+  true
 }
 
 // A patch that's being carried goes along, to be planted on the new day.
