@@ -9,8 +9,6 @@ import ./help
 import ./palette
 import ./plan_list
 
-const muted = Style { dim: true }
-
 pub fn show(edit app: App) {
   match app.dialog {
     :closed => {}
@@ -29,7 +27,7 @@ pub fn show(edit app: App) {
 fn box(edit app: App, title: Str, hint: Str, children: fn(edit App)) {
   ui.dialog(title, title, width: :fixed(60), () => {
     children(edit app)
-    ui.label(hint, style: muted)
+    ui.label(hint, style: palette.muted)
     if ui.is_pressed(:escape) { app.close_dialog() }
   })
 }
@@ -69,7 +67,7 @@ fn calendar(edit app: App, page: Frozen<List<Text>>) {
       lines.size,
       i => ui.text(if lines[i].is_empty() { " " } else { lines[i] }),
     )
-    ui.label("↑ ↓ scroll · Enter writes it to a file to print · Esc closes", style: muted)
+    ui.label("↑ ↓ scroll · Enter writes it to a file to print · Esc closes", style: palette.muted)
     if ui.is_pressed(:enter) { app.ask_to_print() }
     if ui.is_pressed(:escape) { app.close_dialog() }
   })

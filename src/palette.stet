@@ -1,7 +1,12 @@
-// The map's colors. It paints its own background, so it looks the same on a light terminal.
+// The screen's styles.
 import extra/tui { Style }
 import ./families { Family }
 
+pub const muted = Style { dim: true }
+pub const warning = Style { color: :yellow, bold: true }
+pub const alarm = Style { color: :red, bold: true }
+
+// The map paints its own background, so it looks the same on a light terminal.
 pub const grass = Style { color: :numbered(243), background: :numbered(233) }
 pub const soil = Style { color: :numbered(137), background: :numbered(237) }
 pub const cursor = Style { color: :numbered(231), background: :numbered(16), reverse: true }
@@ -16,9 +21,9 @@ pub fn of_family(family: Family) -> Style {
 }
 
 // A paler shade of a warning, so that the carried patch stands out from the ground around it.
-pub fn under_hand(warning: Style) -> Style {
+pub fn under_hand(warned: Style) -> Style {
   Style {
     color: :numbered(16),
-    background: :numbered(if warning == too_recent { 203 } else { 221 }),
+    background: :numbered(if warned == too_recent { 203 } else { 221 }),
   }
 }

@@ -9,7 +9,6 @@ import ./patch { Patch }
 import ./rotation
 
 const heading = Style { bold: true }
-const muted = Style { dim: true }
 
 pub fn show(app: App) {
   ui.column(width: :fixed(31), gap: 1, padding: (1, 0), () => {
@@ -27,7 +26,7 @@ fn under_cursor(app: App) {
   if app.bed_here() is some(bed) {
     describe_bed(bed)
   } else {
-    ui.label("No bed here", style: muted)
+    ui.label("No bed here", style: palette.muted)
   }
 
   if app.patch_here() is some(index) { describe(app, app.garden().plantings.patches[index], index) }
@@ -36,7 +35,7 @@ fn under_cursor(app: App) {
 fn describe_bed(bed: Bed) {
   ui.row(gap: 1, () => {
     ui.label(bed.name, style: heading, width: :fill)
-    ui.label(bed.area.size_label(), style: muted)
+    ui.label(bed.area.size_label(), style: palette.muted)
   })
 }
 
@@ -55,7 +54,7 @@ fn describe(app: App, patch: Patch, own_index: Size?) {
     rest = app.garden().rest(patch.family).with_noun("year", "years")
     ui.text(
       "! {other.crop} grew here until {dates.label(other.stay.last)}. The family rests {rest}.",
-      style: Style { color: :red, bold: true },
+      style: palette.alarm,
     )
   }
 
@@ -75,7 +74,10 @@ fn soil_memory(app: App) {
     for patch in grown.first_items(max(rows - 1, 0)) {
       ui.row(gap: 1, () => {
         ui.label(" ", style: palette.of_family(patch.family))
-        ui.label("{dates.short_month(patch.stay.last.month)} {patch.stay.last.year}", style: muted)
+        ui.label(
+          "{dates.short_month(patch.stay.last.month)} {patch.stay.last.year}",
+          style: palette.muted,
+        )
         ui.label(patch.crop, width: :fill)
       })
     }

@@ -3,10 +3,10 @@ import extra/term_ui as ui
 import extra/tui { Style }
 import ./app { App }
 import ./garden { Garden }
+import ./palette
 import ./plan { Plan, Row }
 
 const hint = "↑ ↓ choose · Enter plants · x leaves out · y picks up · Esc cancels"
-const warning = Style { color: :yellow, bold: true }
 
 const columns = [
   ui.TableColumn { title: "Crop" },
@@ -28,8 +28,8 @@ pub fn show(edit app: App) {
     if edit app.dialog is :plan(open) { open.selected = selected }
 
     // The list covers the bottom line.
-    if app.notice is :dialog_problem(text) { ui.label(text, style: warning) }
-    ui.label(hint, style: Style { dim: true })
+    if app.notice is :dialog_problem(text) { ui.label(text, style: palette.warning) }
+    ui.label(hint, style: palette.muted)
     if ui.is_pressed(:enter) { app.accept_plan(plan) }
     if ui.is_pressed(:char('x')) { app.leave_out(reviewing) }
     if ui.is_pressed(:char('y')) { app.pick_up_planned(reviewing) }
@@ -43,7 +43,7 @@ fn summary(plan: Plan) -> Text {
 
 fn cell(garden: Garden, row: Row, column: Size) {
   patch = row.patch()
-  style = if row.planned is none { warning } else { Style {} }
+  style = if row.planned is none { palette.warning } else { Style {} }
   match column {
     0 => ui.label(patch.crop, style: style)
     1 => ui.label(patch.stay.label(), style: style)

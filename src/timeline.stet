@@ -10,7 +10,7 @@ pub fn draw(edit frame: Frame, app: App) {
   year = app.day.year
   for month in 1..=12 {
     start = Date { year, month, day: 1 }
-    style = if month == app.day.month { Style { bold: true } } else { Style { dim: true } }
+    style = if month == app.day.month { Style { bold: true } } else { palette.muted }
     frame.put(column_of(start, frame.columns), 0, dates.short_month(month), style)
   }
 

@@ -9,11 +9,9 @@ import ./ground { meters }
 import ./help
 import ./keys
 import ./map
+import ./palette
 import ./panel
 import ./timeline
-
-const warning = Style { color: :yellow, bold: true }
-const alarm = Style { color: :red, bold: true }
 
 // This runs again after every key, so it changes the garden only inside a handler.
 pub fn show(edit app: App) {
@@ -31,10 +29,10 @@ pub fn show(edit app: App) {
   })
 
   ui.column(padding: (1, 0), () => {
-    if app.save_problem is some(problem) { ui.label("Not saved: {problem}", style: alarm) }
+    if app.save_problem is some(problem) { ui.label("Not saved: {problem}", style: palette.alarm) }
 
     if app.awaits_second_q { quit_warning(app) } else { notice(app) }
-    ui.label(help.hints(app), style: Style { dim: true })
+    ui.label(help.hints(app), style: palette.muted)
     if app.conflict_file is some(name) { conflict_warning(name) }
   })
 
@@ -51,19 +49,19 @@ pub fn show(edit app: App) {
 }
 
 fn conflict_warning(name: Str) {
-  ui.label("garden.json changed or can't be read. Saving to {name}.", style: alarm)
+  ui.label("garden.json changed or can't be read. Saving to {name}.", style: palette.alarm)
 }
 
 fn quit_warning(app: App) {
   held = if app.hand is :bed(_) { "bed" } else { "patch" }
-  ui.label("The {held} isn't put down. Another q quits without it.", style: warning)
+  ui.label("The {held} isn't put down. Another q quits without it.", style: palette.warning)
 }
 
 fn notice(app: App) {
   match app.notice {
     :quiet => ui.label(advice(app))
     :done(text) => ui.label(text, style: Style { color: :green })
-    :problem(text) | :dialog_problem(text) => ui.label(text, style: warning)
+    :problem(text) | :dialog_problem(text) => ui.label(text, style: palette.warning)
   }
 }
 
@@ -94,6 +92,6 @@ fn title_bar(app: App) {
     ui.label("Kitchen Garden", style: Style { color: :green, bold: true })
     ui.label("{weekday} {dates.label(app.day)}", style: Style { bold: true })
     ui.spacer()
-    ui.label("{place} · squares of {app.scale()} cm", style: Style { dim: true })
+    ui.label("{place} · squares of {app.scale()} cm", style: palette.muted)
   })
 }
