@@ -43,7 +43,7 @@ pub fn lines(garden: Garden, year: Year) -> List<Text> {
   standing = patches.filter(patch => patch.stay.first.year < year <= patch.stay.last.year)
   if not standing.is_empty() { out.append(["", "Already in the ground"]) }
   for patch in standing {
-    out.push("      {patch.crop}: {plants(patch.count())}, {patch.stay.label()}")
+    out.push("      {patch.crop}: {patch.count_label()}, {patch.stay.label()}")
     out.push("        {place(garden, patch, year)}")
   }
 
@@ -65,7 +65,7 @@ fn job_lines(garden: Garden, job: Job) -> List<Text> {
   whereabouts = "        {place(garden, patch, job.day.year)}"
   if job.task is :clear { return ["{day}  Clear {patch.crop}", whereabouts] }
 
-  count = "{plants(patch.count())} ({patch.columns()} × {patch.rows()})"
+  count = "{patch.count_label()} ({patch.columns()} × {patch.rows()})"
   until = "until {dates.label(patch.stay.last)}"
   var out: List<Text> = [
     "{day}  Plant {patch.crop}: {count}, {patch.spacing.label()} apart, {until}",
@@ -100,5 +100,3 @@ fn totals(planted: [Patch]) -> List<Text> {
   out.push("{planted.sum(patch => patch.count()).with_commas().pad_start(8)}  in all")
   out
 }
-
-fn plants(count: Size) -> Text { count.with_noun("plant", "plants") }

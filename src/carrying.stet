@@ -136,7 +136,7 @@ fn App.put_down_patch(edit self, carried: Carried) {
 
 // The other patches come first, so that a long name can't push them off the screen.
 fn put_down_message(patch: Patch, others_changed: Size) -> Text {
-  planted = "{patch.crop}: {patch.count().with_noun("plant", "plants")}."
+  planted = "{patch.crop}: {patch.count_label()}."
   if others_changed == 0 { return planted }
   others = others_changed.with_noun("other patch", "other patches")
   "{others} changed to the {patch.family.title}. {planted}"

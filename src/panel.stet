@@ -43,8 +43,7 @@ fn describe(app: App, patch: Patch, own_index: Size?) {
   ui.column(() => {
     ui.label(" {patch.crop}", style: Style { ..palette.of_family(patch.family), bold: true })
     ui.label("{patch.family.title}, {patch.area.size_label()}")
-    plants = patch.count().with_noun("plant", "plants")
-    ui.label("{plants} ({patch.columns()} × {patch.rows()})", style: heading)
+    ui.label("{patch.count_label()} ({patch.columns()} × {patch.rows()})", style: heading)
     ui.label("{patch.spacing.label()} apart")
     ui.label(patch.stay.label())
   })

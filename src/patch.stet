@@ -75,6 +75,8 @@ pub fn Patch.count(self) -> Size {
   @columns() * @rows()
 }
 
+pub fn Patch.count_label(self) -> Text { @count().with_noun("plant", "plants") }
+
 // Gives the patch a quarter turn, rows and all. Returns none if that would take it out of range.
 pub fn Patch.turned(self) -> Patch? {
   area = try Area.of(@area.left, @area.top, @area.left + @area.height(), @area.top + @area.width())

@@ -47,7 +47,7 @@ fn cell(garden: Garden, row: Row, column: Size) {
   match column {
     0 => ui.label(patch.crop, style: style)
     1 => ui.label(patch.stay.label(), style: style)
-    2 => ui.label(patch.count().with_noun("plant", "plants"), style: style, align: :right)
+    2 => ui.label(patch.count_label(), style: style, align: :right)
     else => ui.label(bed_name(garden, row), style: style)
   }
 }
