@@ -10,13 +10,18 @@ pub fn is_ignored(event: Event) -> Bool {
     and key is not :backspace | :left | :right | :char('b' | 'd' | 'f')
 }
 
-// The interfa// The interface takes two Escs that come together for two keys, so this spells them
-// as Alt-Esc. If the second begins a key such as an arrow, it already reads them as Alt with that.
+// Alt-Esc as terminals with the "CSI u" protocol send it: Esc [ KEY ; MODIFIERS u. The key 27 is
+// Esc, and the modifiers are 1, plus 2 for Alt.
+const alt_escape = "\x1b[27;3u"
+
+// The interface would read two Escs that come together as two keys, so this respells them as
+// Alt-Esc. They're left alone if `[` or `O` follows: the second Esc then begins a key such as an
+// arrow, and the interface already reads that as Alt with the key.
 pub fn spell_out_escapes(input: [u8]) -> List<u8> {
   var spelled = List<u8>(), at = 0
   while at < input.size {
     if input[at..].starts_with("\x1b\x1b") and input.get(at + 2) is not some('[' | 'O') {
-      spelled.extend("\x1b[27;3u")
+      spelled.extend(alt_escape)
 
       // If more follows, the second Esc came together with that.
       at += if at + 2 < input.size { 1 } else { 2 }
