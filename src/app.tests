@@ -1,9 +1,7 @@
 // These tests type keys, as the gardener would.
-import json
 import ./dates { Stay }
 import ./driver { Driver, down, erase, errands, escape, left, on_the_peas, right }
-import ./helpers { area, crop, garden_with, home_bed, lettuce, peas, share_soil, stay }
-import ./storage
+import ./helpers { Few, area, crop, garden_with, home_bed, lettuce, peas, share_soil, stay }
 
 test "a bed is drawn, sized and named" {
   var driver = Driver()
@@ -42,7 +40,6 @@ test "a bed isn't blamed for a patch that was outside already" {
 }
 
 // There are few years and places, so that a change often meets a patch.
-type Few = Int where 0 <= it <= 2
 data Sowing { place: Few, year: Few, winters: Few }
 data Redrawing { year: Few, kind: u8 }
 
@@ -111,8 +108,6 @@ test "a change that's refused isn't a step to undo" {
   var driver = Driver(garden_with([]))
   expect driver.press("b\r{escape}B\ru").contains("Nothing to undo.")
 }
-
-fn Driver.patches(self) -> List<Patch> { @app.garden().plantings.patches }
 
 test "a patch is moved and resized, and its count follows" {
   var driver = Driver(garden_with([peas()]))
@@ -313,7 +308,7 @@ test "an offer has the days from before the first cut, until she enters another 
       :copy_to_next_year => _ = driver.press("y>\r")
       :turn => _ = driver.press("\ro\r")
       :respace => _ = driver.press("e{down}{down}{erase}8\r\r")
-      :reopen => driver = Driver(json.decode_saved<Garden>(storage.to_text(driver.app.garden())))
+      :reopen => driver = driver.reopened()
     }
 
     expect driver.app.hand is :empty

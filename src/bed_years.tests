@@ -4,15 +4,10 @@ import time
 import ./beds { Bed }
 import ./driver { Driver, erase, escape, on_the_peas }
 import ./garden { Garden }
-import ./helpers { area, north, south, square }
-import ./storage
+import ./helpers { Few, area, north, south, square }
 
 fn Driver.beds_in(self, year: time.Year) -> List<Bed> {
   @app.garden().beds.in_year(year).sorted_by(bed => bed.area.top)
-}
-
-fn Driver.reopened(self) -> Driver {
-  Driver(json.decode_saved<Garden>(storage.to_text(@app.garden())))
 }
 
 // North is drawn in 2027 and South in 2028. The calendar is back in 2027, with the cursor on North.
@@ -127,7 +122,6 @@ test "a bed isn't offered a name that a later year has" {
   expect driver.beds_in(2028).map(bed => bed.name) == ["Bed 1", "Bed 2", "Bed 3"]
 }
 
-type Few = Int where 0 <= it <= 2
 type Chore = draw | move | stretch | rename | remove
 data Work { chore: Chore, year: Few, row: Few, reopens: Bool }
 

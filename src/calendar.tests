@@ -1,6 +1,6 @@
 import ./beds { Bed }
 import ./dates { Stay }
-import ./helpers { area, crop, garden_with, home_bed, lettuce, peas }
+import ./helpers { Few, area, crop, garden_with, home_bed, lettuce, peas }
 import ./patch { Spacing }
 
 test "a year's calendar, from patches that were entered out of order" {
@@ -89,7 +89,6 @@ test "a name can't send commands to a terminal or a printer" {
 expect text(Garden {}, 2027) == "Planting calendar for 2027\n\nNothing is planted this year.\n"
 
 // There are few names and days, so that plantings often look alike, and meet the ends of the year.
-type Few = Int where 0 <= it <= 2
 type Centimeters = Int where 1 <= it <= 90
 
 data Sowing {

@@ -2,7 +2,7 @@
 import server/scenarios { HostProcess, read_file, run_command, start_command, write_file }
 import ./driver { Driver }
 import ./garden { Garden }
-import ./helpers { garden_of, north, square }
+import ./helpers { Few, garden_of, north, square }
 import ./main
 import ./patch { Patch }
 import ./scenes { open_garden, press, screen }
@@ -52,7 +52,6 @@ test "a garden that's replaced or damaged is left alone, and her work goes besid
   })
 }
 
-type Few = Int where 0 <= it <= 2
 type Meddling = leave | replace | damage | rewrite | delete
 
 // Something else changes a file, and then she changes the garden. File 0 is garden.json.

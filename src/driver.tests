@@ -1,4 +1,5 @@
 // Runs the view with no terminal.
+import json
 import extra/term_ui as ui
 import extra/tui { Frame }
 import ./alt
@@ -6,6 +7,8 @@ import ./app { App }
 import ./crops { Crop }
 import ./garden { Garden }
 import ./helpers { day, garden_of, north, peas }
+import ./patch { Patch }
+import ./storage
 import ./view
 
 pub const escape = "\x1b[27u"
@@ -34,10 +37,15 @@ pub fn Driver.press(edit self, keys: Str) -> Text {
   @frame().text()
 }
 
-// Returns the crop at the top of the list once this name has been typed.
-pub fn Driver.offer(self, name: Str) -> Crop {
-  crops.matching(name, @app.garden().plantings.patches)[0]
+pub fn Driver.patches(self) -> List<Patch> { @app.garden().plantings.patches }
+
+// A new run, on the garden as it would be saved and read back.
+pub fn Driver.reopened(self) -> Driver {
+  Driver(json.decode_saved<Garden>(storage.to_text(@app.garden())))
 }
+
+// Returns the crop at the top of the list once this name has been typed.
+pub fn Driver.offer(self, name: Str) -> Crop { crops.matching(name, @patches())[0] }
 
 // Single keys seldom get anything planted, so some of these are whole errands.
 pub fn errands() -> List<Text> {

@@ -18,7 +18,7 @@ test "a patch has to be in one bed, with room for a plant, on free ground" {
 // Each name is given with the number of its crop.
 const spellings = [("M\u{e2}che", 0), ("MA\u{302}CHE", 0), ("Mache", 1), ("M\u{e2}che Vit", 2)]
 const some_families: [Family; 4] = [:other, :aster, :other, :legume]
-data Label { name: Few, family: Few }
+data Label { name: OneOfFour, family: OneOfFour }
 
 fn Label.patch(self, year: Int) -> Patch {
   crop(spellings[@name].0, some_families[@family], "{year}-09-01", "{year}-12-01")
@@ -74,9 +74,9 @@ test "an earlier year keeps its beds after its last crop is deleted" {
 }
 
 // There are few years and places, so that the work often meets.
-type Few = Int where 0 <= it <= 3
+type OneOfFour = Int where 0 <= it <= 3
 type Chore = draw | remove | plant
-data Work { chore: Chore, year: Few, place: Few }
+data Work { chore: Chore, year: OneOfFour, place: OneOfFour }
 
 test "a change to the beds reaches back only if no earlier year has any of her work" (
   works: List<Work>,

@@ -8,6 +8,9 @@ import ./garden { Garden }
 import ./ground { Area }
 import ./patch { Patch, Spacing }
 
+// Generated tests draw from these few, so that things often meet.
+pub type Few = Int where 0 <= it <= 2
+
 pub fn area(left: Int, top: Int, width: Int, height: Int) -> Area {
   Area.of(left, top, left + width, top + height) else panic("that isn't an area")
 }

@@ -60,8 +60,7 @@ test "Alt with another key does nothing, except to edit the words of a text fiel
 }
 
 test "Alt-Backspace erases a word" {
-  expect after("e two\x1b\x7f\x1b\x7fSweet peas\r\r").app.garden().plantings.patches[0].crop
-    == "Sweet peas"
+  expect after("e two\x1b\x7f\x1b\x7fSweet peas\r\r").patches()[0].crop == "Sweet peas"
 }
 
 test "Esc alone closes a dialog, or else drops what she's carrying" {

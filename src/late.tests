@@ -60,8 +60,8 @@ test "across 29 February, a late patch is repeated on its dates as any other is"
   expect repeats.due(garden.plantings.patches, 2028)[0].stay == stay("2028-10-20", "2029-07-18")
 }
 
-// A slow version of the ticket's words. Returns the new patches and how many moved, or none if
-// it's refused.
+// A slow version of what README.md says under "A late crop". Returns the new patches and how many
+// moved, or none if it's refused.
 fn plainly(garden: Garden, index: Size) -> (List<Patch>, Size)? {
   had = garden.plantings.patches
   var moved = List<Patch>()
@@ -104,8 +104,16 @@ fn plainly(garden: Garden, index: Size) -> (List<Patch>, Size)? {
 
 // There are few of everything, and a sowing starts just after an earlier one, so that most gardens
 // have follow-on crops and near misses.
-type Few = Int where 0 <= it <= 3
-data Sowing { after: u8, gap: Few, length: Few, left: Few, is_wide: Bool, cut: Few }
+type OneOfFour = Int where 0 <= it <= 3
+
+data Sowing {
+  after: u8,
+  gap: OneOfFour,
+  length: OneOfFour,
+  left: OneOfFour,
+  is_wide: Bool,
+  cut: OneOfFour,
+}
 
 fn garden_from(start: Date, sowings: [Sowing]) -> Garden {
   var garden = garden_with([])

@@ -10,14 +10,12 @@ fn on(date: Str, patches: [Patch]) -> Driver {
   driver
 }
 
-fn Driver.stays(self) -> List<Text> {
-  @app.garden().plantings.patches.map(patch => patch.stay.label())
-}
+fn Driver.stays(self) -> List<Text> { @patches().map(patch => patch.stay.label()) }
 
-fn peas() -> Patch { square("Peas", "2028-04-01", 0, 0) }
+fn peas_in_2028() -> Patch { square("Peas", "2028-04-01", 0, 0) }
 
 fn succession() -> List<Patch> {
-  [peas(), square("Lettuce", "2028-07-01", 0, 0), square("Spinach", "2028-09-02", 0, 0)]
+  [peas_in_2028(), square("Lettuce", "2028-07-01", 0, 0), square("Spinach", "2028-09-02", 0, 0)]
 }
 
 test "each w moves the follow-on crops a week, and each u takes back one w" {
@@ -32,7 +30,7 @@ test "each w moves the follow-on crops a week, and each u takes back one w" {
   _ = driver.press("u")
   expect driver.stays() == once
   _ = driver.press("u")
-  expect driver.app.garden().plantings.patches == succession()
+  expect driver.patches() == succession()
 }
 
 test "the crop before a late one stays, and only the late one is offered with more days" {
@@ -55,14 +53,14 @@ test "a crop that follows two moved patches moves once" {
 
 test "crops that start the next day in other soil stay" {
   lettuce = crop("Lettuce", :aster, "2028-07-01", "2028-08-18", area(120, 0, 120, 120))
-  var driver = on("2028-06-15", [peas(), lettuce, square("Rocket", "2028-07-01", 0, 200)])
+  var driver = on("2028-06-15", [peas_in_2028(), lettuce, square("Rocket", "2028-07-01", 0, 200)])
   expect driver.press("w").contains(" 0 follow-on crops moved.")
   expect driver.stays() == ["1 Apr – 7 Jul 2028", "1 Jul – 18 Aug 2028", "1 Jul – 18 Aug 2028"]
 }
 
 test "a cut patch keeps its days from before the cut until it's that long again" {
   (cleared, last, offered) = each(("2028-04-10", "17 Apr", 91), ("2028-06-27", "4 Jul", 95))
-  var driver = on(cleared, [peas()])
+  var driver = on(cleared, [peas_in_2028()])
   expect driver.press("cw").contains("the last day is now {last} 2028.")
   expect driver.offer("Peas").days == offered
 }
@@ -103,25 +101,25 @@ test "a crop can be kept until the calendar's last day, and no longer" {
 }
 
 test "a patch that's in the way is named, and nothing changes" {
-  var driver = on("2028-06-15", [peas(), square("Lettuce", "2028-07-04", 0, 0)])
+  var driver = on("2028-06-15", [peas_in_2028(), square("Lettuce", "2028-07-04", 0, 0)])
   expect driver.press("w").contains("That ground is taken: Lettuce, 4 Jul – 4 Sep 2028.")
   expect driver.press("u").contains("Nothing to undo.")
 }
 
 test "a rotation warning goes by the new dates, and doesn't stop w" {
-  var driver = on("2028-06-15", [peas(), square("Broad beans", "2030-07-04", 0, 0)])
+  var driver = on("2028-06-15", [peas_in_2028(), square("Broad beans", "2030-07-04", 0, 0)])
   expect not driver.press("").contains("? Broad beans")
   screen = driver.press("w")
   expect screen.contains("7 Jul 2028.") and screen.contains("? Broad beans follows")
 }
 
 test "on bare ground w answers as c does, and with full hands it does nothing" {
-  var driver = on("2028-03-31", [peas()])
+  var driver = on("2028-03-31", [peas_in_2028()])
   expect driver.press("w").contains("Nothing grows here on this day.")
   expect driver.press(".{each("\r", "B")}w{escape}u").contains("Nothing to undo.")
 }
 
 test "the new last day and the count are on the screen, however long the crop's name" {
-  var driver = on("2028-06-15", [Patch { ..peas(), crop: "Peas".repeat(30) }])
+  var driver = on("2028-06-15", [Patch { ..peas_in_2028(), crop: "Peas".repeat(30) }])
   expect driver.press("w").contains("7 Jul 2028. 0 follow-on crops moved.")
 }

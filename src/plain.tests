@@ -4,7 +4,7 @@ import ./beds { Bed }
 import ./dates { Stay }
 import ./families { Family }
 import ./garden { Garden }
-import ./helpers { area, day, garden_of, share_soil }
+import ./helpers { Few, area, day, garden_of, share_soil }
 import ./patch { Patch, Spacing }
 
 // Whether the later patch would go in on or before the day that the earlier one's soil has rested.
@@ -37,7 +37,6 @@ pub fn placed(garden: Garden, patch: Patch) -> Patch? {
 }
 
 // There are few of everything, so that patches often meet and tie.
-pub type Few = Int where 0 <= it <= 2
 type Spot = Int where 0 <= it <= 5
 
 pub data Sowing {

@@ -11,8 +11,6 @@ fn in_2028(patches: [Patch], beds: [Bed] = [north(), south()]) -> Driver {
   driver
 }
 
-fn Driver.patches(self) -> List<Patch> { @app.garden().plantings.patches }
-
 // Returns the list's rows, with single spaces between their words.
 fn rows(screen: Str) -> List<Text> {
   lines = screen.lines().filter(line => line.contains(" – "))
