@@ -1,11 +1,11 @@
 // These tests change the garden's folder behind the back of the real main.
-import server/scenarios { HostProcess, read_file, run_command, start_command, write_file }
+import server/scenarios { HostProcess, read_file, run_command, write_file }
 import ./driver { Driver }
 import ./garden { Garden }
 import ./helpers { Few, garden_of, north, square }
+import ./host { open_garden, press, quit, screen }
 import ./main
 import ./patch { Patch }
-import ./scenes { open_garden, press, screen }
 import ./storage
 
 fn garden_with_others(others: [Patch]) -> Garden {
@@ -24,13 +24,6 @@ fn open_at_peas() -> HostProcess {
   app
 }
 
-// Returns what's left on the terminal.
-fn quit(app: HostProcess) -> Text {
-  app.type_text("q")
-  expect app.wait_for_exit(1s) == 0
-  screen(app)
-}
-
 test "a garden that's replaced or damaged is left alone, and her work goes beside it"
     with scenarios {
   scenarios.run(main.main, autostart: false, () => {
@@ -43,7 +36,8 @@ test "a garden that's replaced or damaged is left alone, and her work goes besid
       expect screen(app).contains("garden-conflict-1.json")
     }
 
-    expect quit(app).contains("plot/garden-conflict-1.json")
+    quit(app)
+    expect screen(app).contains("plot/garden-conflict-1.json")
     expect read_file("plot/garden.json") == replacement
     expect read_file("plot/garden-conflict-2.json") is none
     write_file("mine/garden.json", read_file("plot/garden-conflict-1.json") else "")
@@ -118,7 +112,8 @@ test "a later run's work goes to the next free file" with scenarios {
     app = open_at_peas()
     write_file("plot/garden.json", with_kale())
     press(app, "w", "garden-conflict-2.json")
-    expect quit(app).contains("plot/garden-conflict-2.json")
+    quit(app)
+    expect screen(app).contains("plot/garden-conflict-2.json")
     expect read_file("plot/garden-conflict-1.json") == "an earlier run's"
     expect read_file("plot/garden-conflict-2.json") is some(text) and text.contains("2027-07-07")
   })
@@ -147,7 +142,8 @@ test "a run that changes nothing writes nothing, whatever becomes of the file" w
   scenarios.run(main.main, autostart: false, () => {
     app = open_at_peas()
     write_file("plot/garden.json", with_kale())
-    expect not quit(app).contains("garden-conflict")
+    quit(app)
+    expect not screen(app).contains("garden-conflict")
     expect read_file("plot/garden.json") == with_kale()
     expect read_file("plot/garden-conflict-1.json") is none
   })
@@ -161,7 +157,8 @@ test "a full disk only puts off the save to the other file" with scenarios {
     press(app, "ww", "Not saved")
     scenarios.wait(5s)
     scenarios.set_disk_fault(:ok)
-    expect quit(app).contains("plot/garden-conflict-1.json")
+    quit(app)
+    expect screen(app).contains("plot/garden-conflict-1.json")
     expect read_file("plot/garden.json") == with_kale()
     expect read_file("plot/garden-conflict-1.json") is some(text) and text.contains("2027-07-14")
   })

@@ -1,28 +1,10 @@
 // These tests run copies of the real main on a simulated machine.
-import extra/tui
-import server/scenarios { HostProcess, becomes_true, read_file, run_command, start_command }
+import server/scenarios { becomes_true, read_file, run_command, start_command }
 import ./driver { Driver, erase, errands, escape, right }
 import ./helpers { crop, day, garden_of, garden_with, lettuce, north, peas, square }
+import ./host { open_garden, press, quit, screen }
 import ./main
 import ./storage
-
-pub fn screen(app: HostProcess) -> Text {
-  var pane = tui.Pane.new(80, 24, 0)
-  _ = pane.push(app.terminal_output().bytes)
-  pane.frame(0).text()
-}
-
-// Types the keys, and waits for the screen to show the text.
-pub fn press(app: HostProcess, keys: Str, expected: Str) {
-  app.type_text(keys)
-  expect becomes_true(5s, () => screen(app).contains(expected))
-}
-
-pub fn open_garden() -> HostProcess {
-  app = start_command("plot", has_terminal: true)
-  press(app, "", "Kitchen Garden")
-  app
-}
 
 test "what the screen has confirmed outlasts a kill or a power cut" with scenarios {
   scenarios.run(main.main, autostart: false, () => {
@@ -32,8 +14,7 @@ test "what the screen has confirmed outlasts a kill or a power cut" with scenari
     _ = first.wait_for_exit(1s)
     second = open_garden()
     press(second, "", "12 plants")
-    second.type_text("q")
-    expect second.wait_for_exit(1s) == 0
+    quit(second)
   })
 }
 
@@ -83,15 +64,13 @@ test "peas that were cleared early are offered in full after quitting" with scen
     first = open_garden()
     press(first, "g2027-04-01\rb\rHome\rppeas\r\r\r", "1 Apr – 30 Jun 2027")
     press(first, "g2027-04-10\rc", "the last day is now 10 Apr 2027")
-    first.type_text("q")
-    expect first.wait_for_exit(1s) == 0
+    quit(first)
     expect run_command("plot --print 2027").stdout.contains("10  Clear Peas")
     second = open_garden()
     press(second, "g2027-04-11\rppeas\r", "11 Apr – 10 Jul 2027, 91 days")
     press(second, "\r\r", "Peas: 12 plants.")
     expect screen(second).contains("! Peas grew here until 10 Apr")
-    second.type_text("q")
-    expect second.wait_for_exit(1s) == 0
+    quit(second)
   })
 }
 
@@ -108,8 +87,7 @@ test "the dates that w gave, and that u took back, are there after quitting" wit
     press(second, "g2028-06-15\r", "1 Apr – 7 Jul 2028")
     press(second, "n", "8 Jul – 8 Sep 2028")
     press(second, "n", "9 Sep – 3 Nov 2028")
-    second.type_text("q")
-    expect second.wait_for_exit(1s) == 0
+    quit(second)
   })
 }
 
@@ -154,8 +132,7 @@ test "a second copy can't open the same garden" with scenarios {
     second.type_text("b\rOther\r")
     press(first, "b\rHome\r", "Home")
     expect second.wait_for_exit(1s) == 1
-    first.type_text("q")
-    expect first.wait_for_exit(1s) == 0
+    quit(first)
     expect read_file("plot/garden.json") is some(text) and text.contains("Home")
   })
 }
@@ -168,8 +145,7 @@ test "a save that failed is tried again" with scenarios {
     scenarios.set_disk_fault(:ok)
     expect becomes_true(5s, () => not screen(app).contains("Not saved"))
     expect read_file("plot/garden.json") is some(text) and text.contains("Home")
-    app.type_text("q")
-    expect app.wait_for_exit(1s) == 0
+    quit(app)
   })
 }
 
@@ -200,8 +176,7 @@ test "a calendar can be printed while the garden is open" with scenarios {
     press(app, "g2027-04-01\rb\rHome\rppeas\r\r\r", "Peas: 12 plants.")
     printed = run_command("plot --print 2027")
     expect printed.exit_code == 0 and printed.stdout.contains("1  Plant Peas: 12 plants (12 × 1)")
-    app.type_text("q")
-    expect app.wait_for_exit(1s) == 0
+    quit(app)
   })
 }
 
@@ -214,8 +189,7 @@ test "the calendar is shown, and written to a file" with scenarios {
     scenarios.set_disk_fault(:ok)
     press(app, "P\r", "Wrote plot/calendar-2027.txt")
     expect read_file("plot/calendar-2027.txt") == run_command("plot --print 2027").stdout
-    app.type_text("q")
-    expect app.wait_for_exit(1s) == 0
+    quit(app)
   })
 }
 
@@ -229,7 +203,6 @@ test "the calendar is that of the year that she asks for, and not of this one" w
     press(app, ">>P", "Plant Kale: 16 plants")
     press(app, "\r", "Wrote plot/calendar-2029.txt")
     expect read_file("plot/calendar-2029.txt") == printed
-    app.type_text("q")
-    expect app.wait_for_exit(1s) == 0
+    quit(app)
   })
 }

@@ -1,9 +1,8 @@
 #!/usr/bin/env python3
 """Runs the built program on a lifetime's garden: 60 years of 200 patches in 50 beds."""
 import json
-import subprocess
 
-from window import PROGRAM, area, open_garden, save_garden
+from window import area, calendar, open_garden, save_garden
 
 CROPS = [("Peas", "legume"), ("Kale", "brassica"), ("Leeks", "other"), ("Carrots", "carrot")]
 SEASONS = [("03-01", "06-30"), ("07-01", "10-31")]
@@ -28,15 +27,11 @@ def write_garden():
     save_garden("plot", beds, patches)
 
 
-def calendar(year):
-    return subprocess.check_output([PROGRAM, "plot", "--print", str(year)], text=True)
-
-
 write_garden()
 
 # Each patch has room for 4 plants by 3.
-assert calendar(2039).count("12 plants (4 × 3)") == 200
-assert "2,400  in all" in calendar(2039)
+assert calendar("plot", 2039).count("12 plants (4 × 3)") == 200
+assert "2,400  in all" in calendar("plot", 2039)
 
 with open_garden("plot") as press:
     press("g2039-04-01\rv", "has grown last")
@@ -49,7 +44,7 @@ with open_garden("plot") as press:
     press("g2038-04-01\rc", "Leeks: the last day is now 1 Apr 2038.")
     press("e\x1b[B\x1b[C\r\r", "2,999 other patches changed to the Onion family.")
 
-assert "12  in all" in calendar(2040)
+assert "12  in all" in calendar("plot", 2040)
 with open("plot/garden.json") as file:
     saved = json.load(file)["plantings"]["patches"]
 assert len(saved) == 12_001

@@ -2,9 +2,8 @@
 """Opens two windows on one garden, which the lock allows once its folder has been swapped."""
 import os
 import shutil
-import subprocess
 
-from window import PROGRAM, area, open_garden, save_garden
+from window import area, calendar, open_garden, save_garden
 
 PEAS = {
     "crop": "Peas",
@@ -13,10 +12,6 @@ PEAS = {
     "stay": {"first": "2027-04-01", "last": "2027-06-30"},
     "area": area(0, 0, 60, 60),
 }
-
-
-def calendar(folder, year):
-    return subprocess.check_output([PROGRAM, folder, "--print", str(year)], text=True)
 
 
 save_garden("swapped", [{"name": "North", "area": area(0, 0, 240, 120)}], [PEAS])

@@ -1,4 +1,4 @@
-"""Writes gardens for the scripts, and runs the built program on a terminal of its own."""
+"""Writes gardens for the scripts, and runs the built program to print or on a terminal."""
 import contextlib
 import fcntl
 import json
@@ -24,6 +24,10 @@ def save_garden(folder, beds, patches, **others):
     with open(f"{folder}/garden.json", "w") as file:
         layouts = [{"since": 0, "beds": beds}]
         json.dump({"beds": {"layouts": layouts}, "plantings": {"patches": patches}, **others}, file)
+
+
+def calendar(folder, year):
+    return subprocess.check_output([PROGRAM, folder, "--print", str(year)], text=True)
 
 
 def screen(output):
