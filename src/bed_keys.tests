@@ -1,10 +1,102 @@
-// These tests change beds by the keys, and look at the years that follow.
+// These tests draw and change beds by the keys, and look at the years before and after.
 import json
 import time
 import ./beds { Bed }
 import ./driver { Driver, erase, escape, on_the_peas }
 import ./garden { Garden }
-import ./helpers { Few, area, north, south, square }
+import ./helpers { Few, area, crop, garden_with, home_bed, north, peas, south, square }
+import ./patch { Patch }
+
+test "a bed is drawn, sized and named" {
+  var driver = Driver()
+  expect driver.press("bljLLK").contains("2.8 × 1 m")
+  _ = driver.press("\r By the shed \r")
+  expect driver.app.beds() == [Bed { name: "By the shed", area: area(20, 20, 280, 100) }]
+}
+
+test "a bed that isn't named gets a number" {
+  var driver = Driver()
+  _ = driver.press("b\r\rJJb\r{escape}")
+  expect driver.app.beds().map(bed => bed.name) == ["Bed 1", "Bed 2"]
+}
+
+test "a bed can't be put down on another, and Esc leaves the garden as it was" {
+  var driver = Driver(garden_with([]))
+  expect driver.press("b\r").contains("That would overlap Home.")
+  _ = driver.press("{escape}Bll{escape}")
+  expect driver.app.beds() == [home_bed()] and driver.app.hand is :empty
+}
+
+test "a redrawn bed leaves its patches where they are, and says so" {
+  var driver = Driver(garden_with([peas()]))
+  expect driver.press("Bl\r").contains("1 patch is now outside the beds.")
+  expect driver.app.garden().plantings.patches == [peas()]
+}
+
+test "she's told when last autumn's crop is left outside, by redrawing or by removing" {
+  var driver = Driver(garden_with([crop("Garlic", :allium, "2026-10-15", "2027-07-10")]))
+  expect driver.press(each("Bl\r", "X")).contains("1 patch is now outside the beds.")
+}
+
+test "a bed isn't blamed for a patch that was outside already" {
+  var driver = Driver(garden_with([peas()]))
+  expect not driver.press("XJJb\r\rBL\r").contains("outside the beds")
+}
+
+// There are few years and places, so that a change often meets a patch.
+data Sowing { place: Few, year: Few, winters: Few }
+data Redrawing { year: Few, kind: u8 }
+
+fn has_bed(garden: Garden, patch: Patch, year: time.Year) -> Bool {
+  garden.beds.in_year(year).any(bed => bed.area.contains(patch.area))
+}
+
+test "any change to a bed tells of just the patches that it leaves outside" (
+  sowings: List<Sowing>,
+  redrawings: List<Redrawing>,
+) {
+  var garden = garden_with([])
+  for sowing in sowings {
+    (year, place) = (2026 + sowing.year, area(sowing.place * 100, 0, 100, 100))
+    leeks = crop("Leeks", :allium, "{year}-05-01", "{year + sowing.winters}-06-01", place)
+    garden.plant(leeks) catch _taken {}
+  }
+
+  var driver = Driver(garden)
+  for redrawing in redrawings.first_items(6) {
+    before = copy driver.app.garden()
+    driver.app.cursor = area(140, 0, 20, 20)
+    keys = ["Bl\r", "Bh\r", "BH\r", "BL\r", "X"][redrawing.kind % 5]
+    screen = driver.press("{escape}g{2026 + redrawing.year}\r{keys}")
+    count = driver.patches().count(patch => [2026, 2027, 2028, 2029, 2030].any(year => {
+      patch.stay.touches_year(year)
+        and has_bed(before, patch, year)
+        and not has_bed(driver.app.garden(), patch, year)
+    }))
+
+    expect screen.contains("now outside") == (count > 0)
+    expect count == 0
+      or screen.contains(" {count.with_noun("patch is", "patches are")} now outside")
+  }
+}
+
+test "a bed is renamed and removed, and an earlier year still has it" {
+  var driver = Driver(garden_with([peas()]))
+  expect driver.press(">r{erase}Salads\r").contains("Salads")
+  expect driver.press(">X").contains("No bed here")
+  expect driver.press("<<").contains("Home")
+}
+
+test "last year keeps the beds that were drawn for it, before anything is planted" {
+  var driver = Driver()
+  _ = driver.press("<b\rOld\r>{each("BL\r", "r!\r", "X")}<")
+  expect driver.app.beds() == [Bed { name: "Old", area: area(0, 0, 240, 120) }]
+}
+
+test "the calendar waits while a bed is held" {
+  var driver = Driver(garden_with([]))
+  expect driver.press("B>").contains("1 May 2027")
+}
 
 fn Driver.beds_in(self, year: time.Year) -> List<Bed> {
   @app.garden().beds.in_year(year).sorted_by(bed => bed.area.top)
