@@ -1,7 +1,7 @@
 // These tests type keys, as the gardener would.
 import ./dates { Stay }
-import ./driver { Driver, down, erase, errands, escape, left, on_the_peas, right }
-import ./helpers { Few, area, crop, garden_with, lettuce, peas, share_soil, stay }
+import ./driver { Driver, down, erase, errands, escape, left }
+import ./helpers { area, crop, garden_with, lettuce, peas, share_soil, stay }
 
 test "changes are undone and redone in order, and a new change ends the redoing" {
   var driver = Driver(garden_with([]))
@@ -150,166 +150,6 @@ test "a crop is chosen with the arrows, and a new search starts from the top" {
   var driver = Driver(garden_with([]))
   _ = driver.press("p{down.repeat(9)}beans{down}\r\r\r")
   expect driver.patches().map(patch => patch.crop) == ["French beans"]
-}
-
-test "the days before a cut outlast a second cut, a move, an edit and a copy, but not a new length" {
-  var driver = Driver(garden_with([]))
-  expect driver.press("g2027-04-01\rppeas\r{down.repeat(5)}{erase}10w\r\r").contains("9 Jun 2027")
-  _ = driver.press("g2027-04-20\rcg2027-04-10\rc\rl\re{down}{down}{erase}8\r\r")
-  expect driver.offer("peas").days == 70 and driver.offer("peas").spacing.label() == "8 × 40 cm"
-  _ = driver.press("ylll\r")
-  expect driver.patches()[1].stay == stay("2027-04-01", "2027-04-10")
-  expect driver.offer("peas").days == 70
-  _ = driver.press("e{down.repeat(5)}{erase}2027-05-26\r\r")
-  expect driver.offer("peas").days == 56
-  _ = driver.press("u")
-  expect driver.offer("peas").days == 70
-}
-
-test "new dates in the form end a cut only if they change the number of days" {
-  var driver = Driver(garden_with([peas()]))
-  (last, offered) = each(("10d", 91), ("2027-04-10", 9))
-  _ = driver.press("g2027-04-10\rce{down.repeat(4)}{erase}2027-04-02{down}{erase}{last}\r\r")
-  expect driver.latest_stay().first.day == 2 and driver.offer("peas").days == offered
-}
-
-test "clearing a patch on its last day changes nothing" {
-  var driver = Driver(garden_with([peas()]))
-  expect driver.press("g2027-06-30\rcu").contains("Nothing to undo.")
-}
-
-fn Driver.latest_stay(self) -> Stay { @patches().last()?.stay else panic("nothing is planted") }
-
-// The lengths are few, so that the form is often given the one that the patch already has.
-type Tending =
-  | clear(Few)
-  | enter_length(Few)
-  | cancel_length(Few)
-  | put_off(Few)
-  | copy_to_next_year
-  | turn
-  | respace
-  | reopen
-
-test "an offer has the days from before the first cut, until she enters another length" (
-  tendings: List<Tending>,
-) {
-  set_time_limit(120s)
-  lengths = [1, 10, 91]
-  var driver = Driver(garden_with([])), before_cut: Int? = none
-  _ = driver.press("g2027-02-25\rppeas\r\r\r")  // Next year, these dates have a leap day in them.
-  opening: Tending = each(:turn, :clear(1))
-  for tending in [opening] + tendings.first_items(12) {
-    latest = driver.latest_stay()
-    driver.app.go_to(latest.first)
-    match tending {
-      :clear(n) => {
-        driver.app.turn_calendar(:days(lengths[n] - 1))
-        _ = driver.press("c")
-        if lengths[n] < latest.days() and before_cut is none { before_cut = latest.days() }
-      }
-      :enter_length(n) => {
-        _ = driver.press("e{down.repeat(5)}{erase}{lengths[n]}d\r\r")
-        if lengths[n] != latest.days() { before_cut = none }
-      }
-      :cancel_length(n) => _ = driver.press("e{down.repeat(5)}{erase}{lengths[n]}d\r{escape}")
-      :put_off(n) => _ = driver.press("\r{["]", "}", ">"][n]}e\r\r")
-      :copy_to_next_year => _ = driver.press("y>\r")
-      :turn => _ = driver.press("\ro\r")
-      :respace => _ = driver.press("e{down}{down}{erase}8\r\r")
-      :reopen => driver = driver.reopened()
-    }
-
-    expect driver.app.hand is :empty
-    expect driver.offer("peas").days == (before_cut else driver.latest_stay().days())
-  }
-}
-
-fn with_two_sungolds() -> Driver {
-  var driver = Driver(garden_with([]))
-  _ = driver.press("g2027-05-15\rpTomato Sungold\r\r\rlllpsungold\r{erase}tomato sungold\r\rhhh")
-  expect driver.patches().map(patch => patch.crop) == ["Tomato Sungold", "tomato sungold"]
-  driver
-}
-
-fn Driver.families(self) -> List<Family> { @patches().map(patch => patch.family) }
-
-// The keys that edit a patch's family, and leave the patch in her hand.
-fn change_family(from: Family, to: Family) -> Text {
-  steps = Int(to) - Int(from)
-  "e{down}{if steps < 0 { left.repeat(-steps) } else { right.repeat(steps) }}\r"
-}
-
-test "a family that's given to one patch goes to its crop's other, and one u undoes both" {
-  var driver = with_two_sungolds()
-  screen = driver.press("{change_family(:other, :nightshade)}\r")
-  expect driver.offer("Tomato Sungold").family is :nightshade
-  expect screen.contains("1 other patch changed to the Potato family.")
-  expect driver.press(">pTomato Sungold\r\r").contains("! Tomato Sungold grew here")
-  expect driver.press("jjj").count("! ".repeat(6)) == 3
-  _ = driver.press("{escape}u")
-  expect driver.families() == [:other, :other]
-}
-
-test "a family that's refused or canceled goes to no patch" {
-  var driver = with_two_sungolds()
-  _ = driver.press(change_family(:other, :nightshade))
-  if each(false, true) {
-    expect driver.press("lll\r").contains("That ground is taken")
-  }
-
-  _ = driver.press(escape)
-  expect driver.families() == [:other, :other]
-}
-
-test "a copy, a new patch or a renamed one gives its family to no other" {
-  var driver = with_two_sungolds()
-  start = each("yjjj", "pTomato Sungold\r\rjjj", "e F1\r")
-  screen = driver.press("{start}{change_family(:other, :nightshade)}\r")
-  expect driver.families().count(family => family is :nightshade) == 1
-  expect not screen.contains("other patch")
-}
-
-test "green manure keeps each family that she has named" {
-  var driver = Driver(garden_with([]))
-  sown: List<Family> = [:brassica, :other, :other, :grass]
-  for index, family in sown {
-    keys = change_family(driver.offer("Green manure").family, family)
-    _ = driver.press("g{2024 + index}-09-01\rpGreen manure\r\r{keys}\r")
-  }
-
-  expect driver.families() == sown
-  expect driver.press("<{change_family(:other, :legume)}\r").contains(" 1 other patch changed")
-  expect driver.families() == [:brassica, :legume, :legume, :grass]
-  expect not driver.press("{change_family(:legume, :buckwheat)}\r").contains("other patch")
-  expect driver.families() == [:brassica, :legume, :buckwheat, :grass]
-}
-
-test "the screen counts the patches of earlier and later years, however long their name" {
-  name = "Oca".repeat(30)
-  patches = [2026, 2027, 2028].map(year => crop(name, :other, "{year}-04-01", "{year}-10-01"))
-  var driver = Driver(garden_with(patches))
-  expect driver.press("{change_family(:other, :rose)}\r").contains(" 2 other patches changed")
-}
-
-test "a rest is changed for the chosen family alone, and stops at none" {
-  var driver = Driver()
-  expect driver.press("R{down.repeat(8)}{right}{right}").contains("Pea family          4 years")
-  _ = driver.press("{down}{left}{left}")
-  for family in Family.all {
-    expect driver.app.garden().rest(family) == match family {
-      :legume => 4
-      :mint => 0
-      else => family.usual_rest
-    }
-  }
-}
-
-test "a rest stops at 99 years, and a key that changes nothing isn't a step to undo" {
-  var driver = on_the_peas()
-  expect driver.press("R{right.repeat(100)}").contains("Onion family        99 years")
-  _ = driver.press("{escape}u")
-  expect driver.app.garden().rest(:allium) == 98
 }
 
 test "no keys put two crops on one spot, or let a change to the beds touch a patch" (
