@@ -30,7 +30,7 @@ test "a bed can't be put down on another, and Esc leaves the garden as it was" {
 test "a redrawn bed leaves its patches where they are, and says so" {
   var driver = Driver(garden_with([peas()]))
   expect driver.press("Bl\r").contains("1 patch is now outside the beds.")
-  expect driver.app.garden().plantings.patches == [peas()]
+  expect driver.patches() == [peas()]
 }
 
 test "she's told when last autumn's crop is left outside, by redrawing or by removing" {

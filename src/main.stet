@@ -12,7 +12,6 @@ import zone { Zone }
 import extra/term_ui as ui
 import ./alt
 import ./calendar
-import ./garden { Garden }
 import ./storage { GardenFile, Loaded }
 import ./view
 import ./window { Window }

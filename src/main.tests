@@ -2,6 +2,7 @@
 import sockets { FakeSignals }
 import system { FakeDisk, FakeEnv, FakeLog, FakeStdin, FakeStdout }
 import unix { FakeTerminal }
+import ./garden { Garden }
 import ./helpers { garden_with, peas }
 
 with Env = FakeEnv.new(),

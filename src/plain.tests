@@ -4,7 +4,7 @@ import ./beds { Bed }
 import ./dates { Stay }
 import ./families { Family }
 import ./garden { Garden }
-import ./helpers { Few, area, day, garden_of, share_soil }
+import ./helpers { Few, area, garden_of, share_soil }
 import ./patch { Patch, Spacing }
 
 // Whether the later patch would go in on or before the day that the earlier one's soil has rested.

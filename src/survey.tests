@@ -1,6 +1,6 @@
 import ./app { Carried }
 import ./beds { Bed }
-import ./driver { Driver, escape }
+import ./driver { Driver }
 import ./helpers { area, crop, garden_of, garden_with, north, peas, south, sown }
 import ./patch { Spacing }
 import ./plain { Sowing, small_garden }
