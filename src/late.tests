@@ -60,7 +60,7 @@ test "across 29 February, a late patch is repeated on its dates as any other is"
   expect repeats.due(garden.plantings.patches, 2028)[0].stay == stay("2028-10-20", "2029-07-18")
 }
 
-// A slow version of what README.md says under "A late crop". Returns the new patches and how many
+// A slow version of what NOTES.md says under "A late crop". Returns the new patches and how many
 // moved, or none if it's refused.
 fn plainly(garden: Garden, index: Size) -> (List<Patch>, Size)? {
   had = garden.plantings.patches

@@ -168,6 +168,39 @@ test "a save that failed is made at the end, however the program is stopped" wit
   })
 }
 
+test "README.md's example runs as it's shown" with scenarios {
+  scenarios.run(main.main, autostart: false, () => {
+    app = open_garden()
+    press(app, "b\rHome\rg2027-04-01\rppeas\r\r\rflettuce\r\r\r>A\r", "2 patches planted")
+    quit(app)
+    expect run_command("plot --print 2027").stdout == """
+      Planting calendar for 2027
+
+      April
+         1  Plant Peas: 12 plants (12 × 1), 5 × 40 cm apart, until 30 Jun 2027
+              Home: 0.6 × 0.6 m, 0 m from the left and 0 m from the top
+
+      June
+        30  Clear Peas
+              Home: 0.6 × 0.6 m, 0 m from the left and 0 m from the top
+
+      July
+         1  Plant Lettuce: 4 plants (2 × 2), 25 cm apart, until 1 Sep 2027
+              Home: 0.6 × 0.6 m, 0 m from the left and 0 m from the top
+
+      September
+         1  Clear Lettuce
+              Home: 0.6 × 0.6 m, 0 m from the left and 0 m from the top
+
+      Plants to raise or buy
+             4  Lettuce
+            12  Peas
+            16  in all
+
+      """
+  })
+}
+
 test "a calendar can be printed while the garden is open" with scenarios {
   scenarios.run(main.main, autostart: false, () => {
     expect run_command("plot --print 2027").exit_code == 1
